@@ -1,0 +1,14 @@
+# Notes
+
+## Open questions about the spec
+- **Does a wide or a no-ball add its penalty run by itself?** Here it doesn't. The scorer gives all the runs that the delivery added, since the penalty differs between competitions. The spec says that these deliveries add runs, so one with 0 runs is refused.
+- **Does an innings end?** The spec gives no end, so balls are accepted after the tenth wicket and after any number of overs.
+- **Can an amendment remove a ball, or insert one that was missed?** Here it can't. It replaces the runs, the kind and the wicket of one ball, and no ball's number ever changes.
+
+## Rules that must always hold
+1. Once I'm told that a ball or an amendment is saved, it's never lost, whenever the program is killed.
+2. A half-written ball or amendment leaves no mark on the score.
+3. The score I'm shown is the one I'd get by adding up every ball as it was last amended, even if an amendment has moved the ends of overs.
+4. A checkpoint is never used once a ball in it has been amended, even if the crash came right after the amendment was saved.
+5. An over is six legal balls. Wides and no-balls add their runs and wickets, but don't count toward the six.
+6. Each finished over gets a checkpoint, and reopening replays only the balls since the last one.
