@@ -1,0 +1,53 @@
+// The rules of scoring: what a ball is, and what it adds to the totals.
+
+pub const balls_per_over = 6
+
+pub type Kind = legal | wide | no_ball
+
+// One delivery. `runs` is all that it added to the score, including any penalty.
+pub data Ball { runs: u16, kind: Kind = :legal, is_out: Bool = false }
+
+// `balls` counts every delivery, and `legal_balls` only those that count toward an over.
+pub data Totals { balls: Size = 0, legal_balls: Size = 0, runs: Int = 0, wickets: Size = 0 }
+
+pub spec fn is_score_of(totals: Totals, balls: [Ball]) -> Bool {
+  totals.balls == balls.size
+    and totals.legal_balls == balls.count(ball => ball.kind is :legal)
+    and totals.runs == balls.sum(ball => Int(ball.runs))
+    and totals.wickets == balls.count(ball => ball.is_out)
+}
+
+pub fn Totals.after(self, ball: Ball) -> Totals {
+  claim every balls: List<Ball> {
+    if is_score_of(self, balls) { is_score_of(result, balls + [ball]) }
+  }
+
+  Totals {
+    balls: @balls + 1,
+    legal_balls: @legal_balls + if ball.kind is :legal { 1 } else { 0 },
+    runs: @runs + ball.runs,
+    wickets: @wickets + if ball.is_out { 1 } else { 0 },
+  }
+}
+
+// The number of overs that have been finished.
+pub fn Totals.overs(self) -> Size {
+  claim 6 * result <= @legal_balls < 6 * (result + 1)
+
+  @legal_balls / balls_per_over
+}
+
+// Writes the score as a scorer does, where 1.2 overs are one over and two legal balls.
+pub fn Totals.summary(self) -> Text {
+  overs = "{@overs()}.{@legal_balls % balls_per_over}"
+  "{@runs}/{@wickets} in {overs} overs ({@balls.with_noun("ball", "balls")})"
+}
+
+test "wides and no-balls add runs and wickets, but don't count toward the over" {
+  var totals = Totals {}
+  for _ in 0..5 { totals = totals.after(Ball { runs: 2 }) }
+  totals = totals.after(Ball { runs: 1, kind: :wide, is_out: true })
+  totals = totals.after(Ball { runs: 5, kind: :no_ball })
+  expect totals.summary() == "16/1 in 0.5 overs (7 balls)"
+  expect totals.after(Ball { runs: 0, is_out: true }).summary() == "16/2 in 1.0 overs (8 balls)"
+}
