@@ -1,0 +1,61 @@
+import system { FakeDisk }
+import ./scoring { Ball }
+
+with Fs, Disk, FileInfo, FileControl = FakeDisk.new()
+
+fn entry(number: Size) -> Entry { Entry { number, ball: Ball { runs: 4 } } }
+
+fn add(numbers: [Size]) {
+  var log = io.open_appender("log")
+  for number in numbers {
+    end = find_end(log.file)
+    expect append(edit log, end, entry(number)) == find_end(log.file)
+  }
+}
+
+fn numbers_from(position: Size) -> List<Size> {
+  file = io.open("log")
+  read(file, position, find_end(file)).map(found => found.number)
+}
+
+fn flip_byte(at: Int) {
+  var bytes = io.read("log")
+  bytes[at] ^= 0x10
+  io.save("log", bytes)
+}
+
+test "entries can be read from any position" {
+  add([1, 2, 3])
+  from = each(0..=3)
+  expect numbers_from(from) == [1, 2, 3][from..]
+}
+
+test "an entry that's cut short is left out, and then written over" {
+  add([1, 2])
+  size = each(0..32)
+  io.open_to_write("log").resize(size)
+  expect numbers_from(0) == [1][..size / 16]
+  add([9])
+  expect numbers_from(0) == [1][..size / 16] + [9]
+}
+
+test "a last entry with a wrong byte is left out, and then written over" {
+  add([1, 2])
+  flip_byte(each(16..32))
+  expect numbers_from(0) == [1]
+  add([9])
+  expect numbers_from(0) == [1, 9]
+}
+
+test "a wrong byte in any other entry is damage" {
+  add([1, 2, 3])
+  at = each(0..32)
+  flip_byte(at)
+  expect numbers_from(0) fails Damaged { position } and position == at / 16
+}
+
+test "a good last entry isn't taken for torn because the checksum before it is damaged" {
+  add([1, 2])
+  flip_byte(each(12..16))
+  expect find_end(io.open("log")) fails Damaged { position: 0 }
+}

@@ -1,0 +1,63 @@
+// The bytes of the records on disk. Each kind has a fixed size, so that any record can be found
+// without reading the ones before it. Numbers are little-endian.
+import crc
+import ./innings { Entry }
+import ./scoring { Ball, Kind }
+
+const checksum_bytes = 4
+
+// The ball's number (8), its runs (2), its kind (1), whether a batter was out (1) and a checksum.
+pub const entry_bytes = 16
+
+// Adds a checksum to a record's body. It carries on from `previous`, so in a file where that's the
+// checksum of the record before, each checksum covers the whole file up to there.
+pub fn seal(take body: List<u8>, previous: u32) -> List<u8> {
+  body.put_le32(crc.crc32(previous, body))
+  body
+}
+
+pub fn checksum_of(record: [u8]) -> u32 {
+  require record.size >= checksum_bytes
+
+  record.load_le32(record.size - checksum_bytes)
+}
+
+// Returns the record's body, or none if its checksum is wrong.
+pub fn unseal(record: [u8], previous: u32) -> [u8]? {
+  require record.size >= checksum_bytes
+
+  body = record[..record.size - checksum_bytes]
+  if crc.crc32(previous, body) == checksum_of(record) { body } else { none }
+}
+
+table code_of(kind: Kind) -> u8 {
+  :legal   => 'L'
+  :wide    => 'W'
+  :no_ball => 'N'
+}
+
+table kind_of(code: u8) -> Kind? {
+  'L'  => some(:legal)
+  'W'  => some(:wide)
+  'N'  => some(:no_ball)
+  else => none
+}
+
+pub fn encode_entry(entry: Entry) -> List<u8> {
+  claim result.size + checksum_bytes == entry_bytes
+  claim decode_entry(result) == entry
+
+  var body = List<u8>()
+  body.put_le64(u64(entry.number))
+  body.put_le16(entry.ball.runs)
+  body.push(code_of(entry.ball.kind))
+  body.push(if entry.ball.is_out { 1 } else { 0 })
+  body
+}
+
+pub fn decode_entry(body: [u8]) -> Entry? {
+  [_, _, _, _, _, _, _, _, _, _, code, out] = body else return none
+  if out > 1 { return none }
+  ball = Ball { runs: try body.le16(8), kind: try kind_of(code), is_out: out == 1 }
+  Entry { number: try Size.of(try body.le64(0)), ball }
+}

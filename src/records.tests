@@ -1,0 +1,23 @@
+import sim
+
+// Logs that are already on disk depend on these bytes.
+test "the layout of an entry" {
+  entry = Entry { number: 258, ball: Ball { runs: 5, kind: :wide, is_out: true } }
+  expect encode_entry(entry) == [2, 1, 0, 0, 0, 0, 0, 0, 5, 0, 'W', 1]
+  expect seal("123456789".bytes, 0) == concat(["123456789", [0x26, 0x39, 0xf4, 0xcb]])
+}
+
+test "a sealed entry reads back, but not with a byte changed" (entry: Entry, previous: u32) {
+  var record = seal(encode_entry(entry), previous)
+  expect unseal(record, previous) is some(body) and decode_entry(body) == entry
+  expect unseal(record, previous ^ 1) is none
+
+  record[Sim.below(entry_bytes)] ^= u8(1 + Sim.below(255))
+  expect unseal(record, previous) is none
+}
+
+test "an entry with an unknown kind, wicket or number isn't read" {
+  var body = encode_entry(Entry { number: 1, ball: Ball { runs: 0 } })
+  body[each(7, 10, 11)] = 2
+  expect decode_entry(body) is none
+}
