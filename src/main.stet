@@ -11,9 +11,11 @@ import ./store
 data Options { folder: cli.File, command: Command }
 
 type Command =
-  | start           // begin a new innings
-  | ball(Delivery)  // record the next ball
-  | score           // print the score
+  | start                         // begin a new innings
+  | ball(Delivery)                // record the next ball
+  | amend(number: Int, Delivery)  // replace the ball that has this number
+  | score                         // print the score
+  | balls                         // list the balls, as amended
 
 data Delivery {
   runs: u16,      // all the runs that the ball added, including any penalty
@@ -43,7 +45,12 @@ fn run(folder: Path, command: Command) -> Text {
       saved = store.record(folder, delivery.ball())
       "saved ball {saved.number}: {saved.totals.summary()}\n"
     }
+    :amend(number, delivery) => {
+      saved = store.record(folder, delivery.ball(), amended: number)
+      "amended ball {saved.number}: {saved.totals.summary()}\n"
+    }
     :score => "{store.score(folder).summary()}\n"
+    :balls => scoring.scorecard(store.list_balls(folder))
   }
 }
 
@@ -64,6 +71,7 @@ fn main() -> u8 {
     return match e {
       store.Refusal(:not_started) => report(:refused, "no innings has been started there")
       store.Refusal(:already_started) => report(:refused, "there's already an innings there")
+      store.Refusal(:not_bowled(number)) => report(:refused, "there's no ball {number} to amend")
       innings.NoSuchBall(missing) => report(:damaged, "the log skips to ball {missing.number}")
       log_file.Damaged(at) => report(:damaged, "the log is damaged at entry {at.position + 1}")
       io.Error(failure) => report(:file_error, "{failure}")

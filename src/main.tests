@@ -36,6 +36,39 @@ test "each ball is acknowledged with its number and the score" {
   })
 }
 
+test "an amendment replaces the whole ball, and can move the end of an over" {
+  with_singles(7, () => {
+    expect scorer("amend 2 2 --wide --out") == "amended ball 2: 8/1 in 1.0 overs (7 balls)\n"
+    expect scorer("amend 7 5 --no-ball") == "amended ball 7: 12/1 in 0.5 overs (7 balls)\n"
+    expect scorer("ball 0") == "saved ball 8: 12/1 in 1.0 overs (8 balls)\n"
+    expect scorer("ball 6") == "saved ball 9: 18/1 in 1.1 overs (9 balls)\n"
+    expect scorer("balls") == """
+      ball 1 (0.1): 1 run
+      ball 2 (0.2): 2 runs, wide, out
+      ball 3 (0.2): 1 run
+      ball 4 (0.3): 1 run
+      ball 5 (0.4): 1 run
+      ball 6 (0.5): 1 run
+      ball 7 (0.6): 5 runs, no-ball
+      ball 8 (0.6): 0 runs
+      ball 9 (1.1): 6 runs
+
+      """
+
+    expect scorer("amend 2 0") == "amended ball 2: 16/0 in 1.2 overs (9 balls)\n"
+  })
+}
+
+test "only a ball that has been bowled can be amended" {
+  with_singles(2, () => {
+    for number in [Int.min_value(), -1, 0, 3, Int.max_value()] {
+      expect run_command("game amend {number} 4") == failure(1, "there's no ball {number} to amend")
+    }
+
+    expect scorer("score") == "2/0 in 0.2 overs (2 balls)\n"
+  })
+}
+
 test "an innings has to be started, and only once" {
   with_singles(1, () => {
     expect run_command("game start") == failure(1, "there's already an innings there")
@@ -75,9 +108,16 @@ test "a ball is saved completely or not at all" {
   with_singles(each(0, 2), () => check_all_or_nothing("game ball 4", reads: ["game score"]))
 }
 
+test "an amendment is saved completely or not at all" {
+  with_singles(2, () => {
+    check_all_or_nothing("game amend 1 5 --wide", reads: ["game score", "game balls"])
+  })
+}
+
 table Concurrent | arguments: Str {
   four           | "game ball 4"
   wide           | "game ball 1 --wide --out"
+  amend          | "game amend 2 3 --no-ball"
   score          | "game score"
 }
 

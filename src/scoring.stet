@@ -2,7 +2,11 @@
 
 pub const balls_per_over = 6
 
-pub type Kind = legal | wide | no_ball
+pub table Kind | remark: Str {
+  legal        | ""
+  wide         | ", wide"
+  no_ball      | ", no-ball"
+}
 
 // One delivery. `runs` is all that it added to the score, including any penalty.
 pub data Ball { runs: u16, kind: Kind = :legal, is_out: Bool = false }
@@ -41,6 +45,21 @@ pub fn Totals.overs(self) -> Size {
 pub fn Totals.summary(self) -> Text {
   overs = "{@overs()}.{@legal_balls % balls_per_over}"
   "{@runs}/{@wickets} in {overs} overs ({@balls.with_noun("ball", "balls")})"
+}
+
+// Lists each ball with its number and its place in the over. A wide or a no-ball has the same place
+// as the ball that's bowled again after it.
+pub fn scorecard(balls: [Ball]) -> Text {
+  var card = "", before = Totals {}
+  for ball in balls {
+    place = "{before.overs()}.{before.legal_balls % balls_per_over + 1}"
+    runs = Int(ball.runs).with_noun("run", "runs")
+    wicket = if ball.is_out { ", out" } else { "" }
+    card.add("ball {before.balls + 1} ({place}): {runs}{ball.kind.remark}{wicket}\n")
+    before = before.after(ball)
+  }
+
+  card
 }
 
 test "wides and no-balls add runs and wickets, but don't count toward the over" {

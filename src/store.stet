@@ -4,7 +4,7 @@ import ./innings { Entry, Innings }
 import ./log_file
 import ./scoring { Ball, Totals }
 
-pub type Refusal = not_started | already_started
+pub type Refusal = not_started | already_started | not_bowled(number: Int)
 
 // What the scorer is told once a ball is safe on disk.
 pub data Saved { number: Size, totals: Totals }
@@ -43,11 +43,21 @@ pub fn score(folder: Path) -> Totals {
   recover(log, log_file.find_end(log)).totals()
 }
 
-pub fn record(folder: Path, ball: Ball) -> Saved {
+pub fn list_balls(folder: Path) -> List<Ball> {
+  log = open_to_read(folder)
+  recover(log, log_file.find_end(log)).balls
+}
+
+// Saves a new ball, or with `amended`, replaces the ball that has that number.
+pub fn record(folder: Path, ball: Ball, amended: Int? = none) -> Saved {
   var log = open_to_write(folder)
   end = log_file.find_end(log.file)
   var current = recover(log.file, end)
-  entry = Entry { number: current.ball_count() + 1, ball }
+  if amended is some(number) and not (1 <= number <= current.ball_count()) {
+    fail Refusal.not_bowled(number)
+  }
+
+  entry = Entry { number: amended else (current.ball_count() + 1), ball }
   current.apply(entry)
   _ = log_file.append(edit log, end, entry)
   Saved { number: entry.number, totals: current.totals() }

@@ -20,4 +20,6 @@ expect 0 'started a new innings' game start
 expect 0 'saved ball 1: 4/0 in 0.1 overs (1 ball)' game ball 4
 expect 0 'saved ball 2: 5/0 in 0.1 overs (2 balls)' game ball 1 --wide
 expect 0 'saved ball 3: 5/1 in 0.2 overs (3 balls)' game ball 0 --out
-expect 0 '5/1 in 0.2 overs (3 balls)' game score
+expect 0 'amended ball 2: 6/1 in 0.3 overs (3 balls)' game amend 2 2
+expect 1 "scorer: there's no ball 4 to amend" game amend 4 2
+expect 0 '6/1 in 0.3 overs (3 balls)' game score
