@@ -45,7 +45,7 @@ pub fn score(folder: Path) -> Totals {
 
 pub fn list_balls(folder: Path) -> List<Ball> {
   log = open_to_read(folder)
-  recover(log, log_file.find_end(log)).balls
+  recover(log, log_file.find_end(log)).replayed_balls()
 }
 
 // Saves a new ball, or with `amended`, replaces the ball that has that number.
