@@ -34,6 +34,14 @@ fn Delivery.ball(self) -> Ball {
   Ball { runs: @runs, kind, is_out: @out }
 }
 
+fn acknowledge(verb: Str, saved: store.Saved) -> Text {
+  if saved.checkpoint_error is some(e) {
+    Log.line("scorer: the ball is saved, but the checkpoints couldn't be updated: {e}")
+  }
+
+  "{verb} ball {saved.number}: {saved.totals.summary()}\n"
+}
+
 // Returns what to print. Nothing is printed until the work is done and the files are unlocked.
 fn run(folder: Path, command: Command) -> Text {
   match command {
@@ -41,14 +49,9 @@ fn run(folder: Path, command: Command) -> Text {
       store.start(folder)
       "started a new innings\n"
     }
-    :ball(delivery) => {
-      saved = store.record(folder, delivery.ball())
-      "saved ball {saved.number}: {saved.totals.summary()}\n"
-    }
-    :amend(number, delivery) => {
-      saved = store.record(folder, delivery.ball(), amended: number)
-      "amended ball {saved.number}: {saved.totals.summary()}\n"
-    }
+    :ball(delivery) => acknowledge("saved", store.record(folder, delivery.ball()))
+    :amend(number, delivery) =>
+      acknowledge("amended", store.record(folder, delivery.ball(), amended: number))
     :score => "{store.score(folder).summary()}\n"
     :balls => scoring.scorecard(store.list_balls(folder))
   }

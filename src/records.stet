@@ -1,13 +1,19 @@
 // The bytes of the records on disk. Each kind has a fixed size, so that any record can be found
 // without reading the ones before it. Numbers are little-endian.
 import crc
-import ./innings { Entry }
-import ./scoring { Ball, Kind }
+import ./innings { Checkpoint, Entry }
+import ./scoring { Ball, Kind, Totals }
 
 const checksum_bytes = 4
 
 // The ball's number (8), its runs (2), its kind (1), whether a batter was out (1) and a checksum.
 pub const entry_bytes = 16
+
+// Four totals and two positions in the log (8 each), the log's checksum (4) and its own checksum.
+pub const checkpoint_bytes = 56
+
+// `log_checksum` covers the entries that the checkpoint was made from.
+pub data StoredCheckpoint { checkpoint: Checkpoint, log_checksum: u32 }
 
 // Adds a checksum to a record's body. It carries on from `previous`, so in a file where that's the
 // checksum of the record before, each checksum covers the whole file up to there.
@@ -59,5 +65,40 @@ pub fn decode_entry(body: [u8]) -> Entry? {
   [_, _, _, _, _, _, _, _, _, _, code, out] = body else return none
   if out > 1 { return none }
   ball = Ball { runs: try body.le16(8), kind: try kind_of(code), is_out: out == 1 }
-  Entry { number: try Size.of(try body.le64(0)), ball }
+  Entry { number: try size_at(body, 0), ball }
+}
+
+fn size_at(body: [u8], at: Int) -> Size? { Size.of(try body.le64(at)) }
+
+pub fn encode_checkpoint(stored: StoredCheckpoint) -> List<u8> {
+  claim result.size + checksum_bytes == checkpoint_bytes
+  claim decode_checkpoint(result) == stored
+
+  checkpoint = stored.checkpoint
+  var body = List<u8>()
+  body.put_le64(u64(checkpoint.totals.balls))
+  body.put_le64(u64(checkpoint.totals.legal_balls))
+  body.put_le64(u64(checkpoint.totals.runs))
+  body.put_le64(u64(checkpoint.totals.wickets))
+  body.put_le64(u64(checkpoint.replay_from))
+  body.put_le64(u64(checkpoint.log_size))
+  body.put_le32(stored.log_checksum)
+  body
+}
+
+pub fn decode_checkpoint(body: [u8]) -> StoredCheckpoint? {
+  totals = Totals {
+    balls: try size_at(body, 0),
+    legal_balls: try size_at(body, 8),
+    runs: try size_at(body, 16),
+    wickets: try size_at(body, 24),
+  }
+
+  checkpoint = Checkpoint {
+    totals,
+    replay_from: try size_at(body, 32),
+    log_size: try size_at(body, 40),
+  }
+
+  StoredCheckpoint { checkpoint, log_checksum: try body.le32(48) }
 }

@@ -21,3 +21,11 @@ test "an entry with an unknown kind, wicket or number isn't read" {
   body[each(7, 10, 11)] = 2
   expect decode_entry(body) is none
 }
+
+test "the layout of a checkpoint" {
+  totals = Totals { balls: 7, legal_balls: 6, runs: 11, wickets: 2 }
+  checkpoint = Checkpoint { totals, replay_from: 8, log_size: 13 }
+  numbers: List<u8> = [7, 6, 11, 2, 8, 13]
+  expect encode_checkpoint(StoredCheckpoint { checkpoint, log_checksum: 0x01020304 })
+    == numbers.flat_map(number => [number, 0, 0, 0, 0, 0, 0, 0]) + [4, 3, 2, 1]
+}

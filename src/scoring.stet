@@ -12,7 +12,7 @@ pub table Kind | remark: Str {
 pub data Ball { runs: u16, kind: Kind = :legal, is_out: Bool = false }
 
 // `balls` counts every delivery, and `legal_balls` only those that count toward an over.
-pub data Totals { balls: Size = 0, legal_balls: Size = 0, runs: Int = 0, wickets: Size = 0 }
+pub data Totals { balls: Size = 0, legal_balls: Size = 0, runs: Size = 0, wickets: Size = 0 }
 
 pub spec fn is_score_of(totals: Totals, balls: [Ball]) -> Bool {
   totals.balls == balls.size
