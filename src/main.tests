@@ -1,9 +1,13 @@
 // These tests run the real main on a simulated machine, with the innings in the folder "game".
 import server/scenarios {
-  CommandResult, check_all_or_nothing, check_concurrent, run_command, start_command,
+  CommandResult, check_all_or_nothing, check_concurrent, power_loss, read_file_bytes, run_command,
+  start_command, write_file,
 }
 
 with scenarios
+
+const log = "game/balls.log"
+const checkpoints = "game/checkpoints"
 
 // Runs a command that has to succeed, and returns what it printed.
 fn scorer(command: Str) -> Text {
@@ -98,6 +102,12 @@ test "a ball stays saved if its acknowledgment is lost" {
   })
 }
 
+// The checkpoints' bytes depend on when they were rebuilt, so they're judged by the score they
+// give.
+fn check_crashes(command: Str) {
+  check_all_or_nothing(command, reads: ["game score", "game balls"], ignored_files: [checkpoints])
+}
+
 test "starting an innings happens completely or not at all" {
   scenarios.run(main, autostart: false, () => {
     check_all_or_nothing("game start", reads: ["game score"])
@@ -105,12 +115,53 @@ test "starting an innings happens completely or not at all" {
 }
 
 test "a ball is saved completely or not at all" {
-  with_singles(each(0, 2), () => check_all_or_nothing("game ball 4", reads: ["game score"]))
+  // The sixth ball creates the file of checkpoints, and the twelfth adds to it.
+  with_singles(each(0, 2, 5, 11), () => check_crashes("game ball 4"))
 }
 
 test "an amendment is saved completely or not at all" {
-  with_singles(2, () => {
-    check_all_or_nothing("game amend 1 5 --wide", reads: ["game score", "game balls"])
+  // These change a checkpoint's runs, move the ends of overs, and leave an over unfinished.
+  (count, amendment) =
+    each((2, "1 5 --wide"), (7, "6 4"), (13, "1 5 --wide"), (12, "8 2 --no-ball"))
+  with_singles(count, () => check_crashes("game amend {amendment}"))
+}
+
+test "a ball is saved completely or not at all over a torn entry and stale checkpoints" {
+  with_singles(12, () => {
+    stale = read_file_bytes(checkpoints) else panic("two overs have ended")
+    _ = scorer("amend 8 5 --wide")
+    write_file(checkpoints, stale)
+    write_file(log, concat([read_file_bytes(log) else panic("it was started"), "torn"]))
+    expect scorer("score") == "16/0 in 1.5 overs (12 balls)\n"
+    check_crashes("game ball 4")
+  })
+}
+
+test "whatever fails during a run of commands, none that was acknowledged is lost" {
+  commands = ["ball 10", "amend 2 101 --wide", "ball 1000"]
+  added_runs = [10, 100, 1000]
+  with_singles(5, () => {
+    codes = simulate(() => commands.map(command => run_command("game {command}").exit_code))
+    power_loss()
+
+    // Each command has a digit of the total to itself, which shows whether it took effect.
+    score = scorer("score")
+    runs = score.cut('/').0.to_int() else panic("a score begins with the runs")
+    took_effect = added_runs.map(added => runs / added % 10 == 1)
+    for index, code in codes { expect took_effect[index] or code != 0 }
+
+    var expected = 5, balls = 5, legal_balls = 5
+    for index, added in added_runs {
+      if not took_effect[index] { continue }
+      expected += added
+      if index == 1 {
+        legal_balls -= 1
+      } else {
+        (balls, legal_balls) = (balls + 1, legal_balls + 1)
+      }
+    }
+
+    expect score == "{expected}/0 in {legal_balls / 6}.{legal_balls % 6} overs ({balls} balls)\n"
   })
 }
 

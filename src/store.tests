@@ -87,3 +87,81 @@ test "the checkpoints of another log aren't used, even if its last ball is the s
   io.copy_file(checkpoints_path("other"), checkpoints_path(game))
   expect score(game).runs == count
 }
+
+// Each `pick` is taken modulo the number of things that there are to pick from.
+type Step =
+  | bowl(Ball)
+  | bowl_five
+  | bowl_and_crash(Ball)
+  | amend(pick: u8, Ball)
+  | amend_and_crash(pick: u8, Ball)
+  | tear_amendment(pick: u8, Ball, written: TornSize)
+  | cut_checkpoints(size: u8)
+  | restore_checkpoints(pick: u8)
+
+type TornSize = Int where 0 <= it < entry_bytes
+
+// The model keeps the balls in a list and adds them up, with none of the engine's code.
+fn model_totals(balls: [Ball]) -> Totals {
+  Totals {
+    balls: balls.size,
+    legal_balls: balls.size - balls.count(ball => ball.kind is :wide | :no_ball),
+    runs: balls.sum(ball => Int(ball.runs)),
+    wickets: balls.count(ball => ball.is_out),
+  }
+}
+
+// After a command that finishes, the last checkpoint is at the last legal ball of the last over.
+fn expect_up_to_date(saved: Saved, balls: [Ball]) {
+  totals = model_totals(balls)
+  expect saved.totals == totals and saved.checkpoint_error is none
+
+  overs = totals.legal_balls / 6
+  var included = 0
+  while model_totals(balls[..included]).legal_balls < overs * 6 { included += 1 }
+  expect reopen().base == model_totals(balls[..included])
+  expect saved_checkpoints().size == overs * checkpoint_bytes
+}
+
+fn take_step(step: Step, edit balls: List<Ball>, backups: [List<u8>]) {
+  match step {
+    :bowl(ball) => {
+      balls.push(ball)
+      expect_up_to_date(record(game, ball), balls)
+    }
+    :bowl_five => for _ in 0..5 { take_step(:bowl(single), edit balls, backups) }
+    :bowl_and_crash(ball) => {
+      balls.push(ball)
+      record_and_crash(ball)
+    }
+    :amend(pick, ball) => {
+      index = Int(pick) % balls.size
+      balls[index] = ball
+      expect_up_to_date(record(game, ball, amended: index + 1), balls)
+    }
+    :amend_and_crash(pick, ball) => {
+      index = Int(pick) % balls.size
+      balls[index] = ball
+      record_and_crash(ball, amended: index + 1)
+    }
+    :tear_amendment(pick, ball, written) => {
+      record_and_crash(ball, amended: Int(pick) % balls.size + 1)
+      log = io.open_to_write(log_path(game))
+      log.resize(log.size() - entry_bytes + written)
+    }
+    :cut_checkpoints(size) =>
+      io.save(checkpoints_path(game), saved_checkpoints().first_items(Int(size)))
+    :restore_checkpoints(pick) => io.save(checkpoints_path(game), backups[Int(pick) % backups.size])
+  }
+}
+
+test "the score matches a plain list of the balls, whatever is left on disk" (steps: List<Step>) {
+  start_with_singles(11)
+  var balls = List.filled(11, single), backups = List<List<u8>>()
+  for step in steps {
+    backups.push(saved_checkpoints())
+    take_step(step, edit balls, backups)
+    expect score(game) == model_totals(balls)
+    expect list_balls(game) == balls
+  }
+}
