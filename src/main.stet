@@ -16,6 +16,7 @@ type Command =
   | amend(number: Int, Delivery)  // replace the ball that has this number
   | score                         // print the score
   | balls                         // list the balls, as amended
+  | check                         // read the whole log, and compare it with the checkpoints' score
 
 data Delivery {
   runs: u16,      // all the runs that the ball added, including any penalty
@@ -42,6 +43,17 @@ fn acknowledge(verb: Str, saved: store.Saved) -> Text {
   "{verb} ball {saved.number}: {saved.totals.summary()}\n"
 }
 
+fn describe(found: store.Report) -> Text {
+  overs = found.checkpoint.overs()
+  from = if overs == 0 { "the start" } else { "the checkpoint after over {overs}" }
+  replayed = found.totals.balls - found.checkpoint.balls
+  """
+    ok: {found.totals.summary()}, with {found.amendments.with_noun("amendment", "amendments")}
+    reopening replays {replayed.with_noun("ball", "balls")} from {from}
+
+    """
+}
+
 // Returns what to print. Nothing is printed until the work is done and the files are unlocked.
 fn run(folder: Path, command: Command) -> Text {
   match command {
@@ -54,6 +66,7 @@ fn run(folder: Path, command: Command) -> Text {
       acknowledge("amended", store.record(folder, delivery.ball(), amended: number))
     :score => "{store.score(folder).summary()}\n"
     :balls => scoring.scorecard(store.list_balls(folder))
+    :check => describe(store.check(folder))
   }
 }
 
@@ -75,6 +88,8 @@ fn main() -> u8 {
       store.Refusal(:not_started) => report(:refused, "no innings has been started there")
       store.Refusal(:already_started) => report(:refused, "there's already an innings there")
       store.Refusal(:not_bowled(number)) => report(:refused, "there's no ball {number} to amend")
+      store.WrongCheckpoint(wrong) =>
+        report(:damaged, "the checkpoint after over {wrong.over} doesn't agree with the log")
       innings.NoSuchBall(missing) => report(:damaged, "the log skips to ball {missing.number}")
       log_file.Damaged(at) => report(:damaged, "the log is damaged at entry {at.position + 1}")
       io.Error(failure) => report(:file_error, "{failure}")

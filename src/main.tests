@@ -1,8 +1,9 @@
 // These tests run the real main on a simulated machine, with the innings in the folder "game".
 import server/scenarios {
-  CommandResult, check_all_or_nothing, check_concurrent, power_loss, read_file_bytes, run_command,
-  start_command, write_file,
+  CommandResult, check_all_or_nothing, check_concurrent, main_host, power_loss, read_file_bytes,
+  remove_file, run_command, set_disk_fault, start_command, write_file,
 }
+import ./records
 
 with scenarios
 
@@ -102,6 +103,68 @@ test "a ball stays saved if its acknowledgment is lost" {
   })
 }
 
+fn contents(path: Str) -> List<u8> { read_file_bytes(path) else panic("the test made this file") }
+
+test "check says where reopening starts" {
+  with_singles(14, () => {
+    stale = contents(checkpoints)
+    _ = scorer("amend 8 5 --wide")
+    score = "ok: 18/0 in 2.1 overs (14 balls), with 1 amendment\nreopening replays"
+    expect scorer("check") == "{score} 1 ball from the checkpoint after over 2\n"
+    write_file(checkpoints, stale)
+    expect scorer("check") == "{score} 8 balls from the checkpoint after over 1\n"
+    remove_file(checkpoints)
+    expect scorer("check") == "{score} 14 balls from the start\n"
+  })
+}
+
+test "check finds a checkpoint that has good checksums and the wrong totals" {
+  with_singles(6, () => {
+    var body = copy contents(checkpoints)[..52]
+    body[16] += 1
+    write_file(checkpoints, records.seal(body, 0))
+    expect run_command("game check")
+      == failure(4, "the checkpoint after over 1 doesn't agree with the log")
+  })
+}
+
+test "a damaged log is reported by each command that needs that part, and left as it is" {
+  with_singles(9, () => {
+    var damaged = contents(log)
+    damaged[2 * 16 + 8] = 6
+    write_file(log, damaged)
+    for command in ["game check", "game balls", "game amend 1 4"] {
+      expect run_command(command) == failure(4, "the log is damaged at entry 3")
+    }
+
+    expect contents(log) == damaged
+    expect scorer("score") == "9/0 in 1.3 overs (9 balls)\n"
+  })
+}
+
+test "a ball isn't acknowledged if the disk is full" {
+  with_singles(0, () => {
+    set_disk_fault(:full)
+    outcome = run_command("game ball 4")
+    expect outcome.exit_code == 3 and outcome.stdout == ""
+    set_disk_fault(:ok)
+    expect scorer("score") == "0/0 in 0.0 overs (0 balls)\n"
+  })
+}
+
+test "a ball is acknowledged if only its checkpoint can't be saved" {
+  with_singles(5, () => {
+    main_host().edit_disk(disk => { disk.free_bytes = 16 })
+    outcome = run_command("game ball 4")
+    expect outcome.exit_code == 0 and outcome.stdout == "saved ball 6: 9/0 in 1.0 overs (6 balls)\n"
+    expect outcome.stderr.starts_with("scorer: the ball is saved, but the checkpoints couldn't be")
+
+    main_host().edit_disk(disk => { disk.free_bytes = 1 << 20 })
+    _ = scorer("ball 1")
+    expect scorer("check").ends_with("replays 1 ball from the checkpoint after over 1\n")
+  })
+}
+
 // The checkpoints' bytes depend on when they were rebuilt, so they're judged by the score they
 // give.
 fn check_crashes(command: Str) {
@@ -128,10 +191,10 @@ test "an amendment is saved completely or not at all" {
 
 test "a ball is saved completely or not at all over a torn entry and stale checkpoints" {
   with_singles(12, () => {
-    stale = read_file_bytes(checkpoints) else panic("two overs have ended")
+    stale = contents(checkpoints)
     _ = scorer("amend 8 5 --wide")
     write_file(checkpoints, stale)
-    write_file(log, concat([read_file_bytes(log) else panic("it was started"), "torn"]))
+    write_file(log, concat([contents(log), "torn"]))
     expect scorer("score") == "16/0 in 1.5 overs (12 balls)\n"
     check_crashes("game ball 4")
   })

@@ -13,6 +13,12 @@ pub type Refusal = not_started | already_started | not_bowled(number: Int)
 // date, the next ball or amendment tries again.
 pub data Saved { number: Size, totals: Totals, checkpoint_error: io.Error? = none }
 
+// `checkpoint` has the totals that reopening starts from.
+pub data Report { totals: Totals, amendments: Size, checkpoint: Totals }
+
+// A checkpoint that passed for good doesn't lead to the totals of a full replay.
+pub data WrongCheckpoint { over: Size }
+
 fn log_path(folder: Path) -> Path { "{folder}/balls.log" }
 fn checkpoints_path(folder: Path) -> Path { "{folder}/checkpoints" }
 
@@ -75,6 +81,16 @@ pub fn score(folder: Path) -> Totals {
 pub fn list_balls(folder: Path) -> List<Ball> {
   log = open_to_read(folder)
   replay_all(log, log_file.find_end(log)).replayed_balls()
+}
+
+// Reads the whole log, and compares it with what reopening finds.
+pub fn check(folder: Path) -> Report {
+  log = open_to_read(folder)
+  end = log_file.find_end(log)
+  totals = replay_all(log, end).totals()
+  recovered = recover(folder, log, end)
+  if recovered.totals() != totals { fail WrongCheckpoint { over: recovered.base.overs() } }
+  Report { totals, amendments: end.size - totals.balls, checkpoint: recovered.base }
 }
 
 // Saves a new ball, or with `amended`, replaces the ball that has that number.
