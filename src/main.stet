@@ -4,7 +4,7 @@ import io
 import system
 import ./innings
 import ./log_file
-import ./scoring { Ball, Kind }
+import ./scoring { Ball, Kind, counted }
 import ./store
 
 // Keeps the score of a cricket innings in the folder INNINGS.
@@ -48,8 +48,8 @@ fn describe(found: store.Report) -> Text {
   from = if overs == 0 { "the start" } else { "the checkpoint after over {overs}" }
   replayed = found.totals.balls - found.checkpoint.balls
   """
-    ok: {found.totals.summary()}, with {found.amendments.with_noun("amendment", "amendments")}
-    reopening replays {replayed.with_noun("ball", "balls")} from {from}
+    ok: {found.totals.summary()}, with {counted(found.amendments, "amendment")}
+    reopening replays {counted(replayed, "ball")} from {from}
 
     """
 }

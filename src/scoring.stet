@@ -41,10 +41,17 @@ pub fn Totals.overs(self) -> Size {
   @legal_balls / balls_per_over
 }
 
+// Unlike `with_noun`, this adds no commas, so a number can be typed back into a command.
+pub fn counted(count: Int, noun: Str) -> Text {
+  if count == 1 { "1 {noun}" } else { "{count} {noun}s" }
+}
+
+expect counted(1, "ball") == "1 ball" and counted(1000, "ball") == "1000 balls"
+
 // Writes the score as a scorer does, where 1.2 overs are one over and two legal balls.
 pub fn Totals.summary(self) -> Text {
   overs = "{@overs()}.{@legal_balls % balls_per_over}"
-  "{@runs}/{@wickets} in {overs} overs ({@balls.with_noun("ball", "balls")})"
+  "{@runs}/{@wickets} in {overs} overs ({counted(@balls, "ball")})"
 }
 
 // Lists each ball with its number and its place in the over. A wide or a no-ball has the same place
@@ -53,7 +60,7 @@ pub fn scorecard(balls: [Ball]) -> Text {
   var card = "", before = Totals {}
   for ball in balls {
     place = "{before.overs()}.{before.legal_balls % balls_per_over + 1}"
-    runs = Int(ball.runs).with_noun("run", "runs")
+    runs = counted(ball.runs, "run")
     wicket = if ball.is_out { ", out" } else { "" }
     card.add("ball {before.balls + 1} ({place}): {runs}{ball.kind.remark}{wicket}\n")
     before = before.after(ball)

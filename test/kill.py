@@ -1,0 +1,71 @@
+#!/usr/bin/env python3
+# Kills the built program at random moments, and runs several copies of it at once.
+import os
+import random
+import subprocess
+import time
+from concurrent.futures import ThreadPoolExecutor
+
+PROGRAM = os.environ["PROGRAM"]
+
+
+def run(*arguments):
+    return subprocess.run([PROGRAM, *arguments], check=True, capture_output=True, text=True).stdout
+
+
+def score_of(balls):
+    runs = sum(runs for runs, _ in balls)
+    wickets = sum("--out" in flags for _, flags in balls)
+    legal = sum("--wide" not in flags and "--no-ball" not in flags for _, flags in balls)
+    noun = "ball" if len(balls) == 1 else "balls"
+    return f"{runs}/{wickets} in {legal // 6}.{legal % 6} overs ({len(balls)} {noun})\n"
+
+
+def test_kills():
+    rng = random.Random(1)
+    run("killed", "start")
+    balls, delay = [], 0.005
+    for step in range(1, 501):
+        # No two commands have the same runs, so the score shows whether this one took effect.
+        flags = rng.choice([[], [], [], [], ["--out"], ["--wide"], ["--no-ball", "--out"]])
+        changed = list(balls)
+        if balls and rng.random() < 0.3:
+            index = rng.randrange(len(balls))
+            changed[index] = (step, flags)
+            command = ["amend", str(index + 1)]
+        else:
+            changed.append((step, flags))
+            command = ["ball"]
+
+        process = subprocess.Popen(
+            [PROGRAM, "killed", *command, str(step), *flags], stdout=subprocess.PIPE)
+        time.sleep(delay * rng.uniform(0.5, 1.5))
+        process.kill()
+        acknowledged = process.communicate()[0] != b""
+        assert process.returncode in (0, -9), (step, process.returncode)
+
+        # This keeps the kills close to the end of the work, however fast the machine is.
+        delay *= 0.9 if acknowledged else 1.05
+
+        score = run("killed", "score")
+        if score == score_of(changed):
+            balls = changed
+        else:
+            assert not acknowledged and score == score_of(balls), (step, score)
+
+    assert len(balls) > 12, "too few commands were saved to test anything"
+    assert run("killed", "check").startswith("ok: " + score_of(balls).strip())
+
+
+def test_scorers_at_once():
+    run("shared", "start")
+    with ThreadPoolExecutor(8) as pool:
+        replies = list(pool.map(lambda _: run("shared", "ball", "1"), range(80)))
+
+    expected = [f"saved ball {n}: " + score_of([(1, [])] * n) for n in range(1, 81)]
+    assert sorted(replies) == sorted(expected), replies
+    assert run("shared", "check").endswith("replays 2 balls from the checkpoint after over 13\n")
+
+
+test_kills()
+test_scorers_at_once()
