@@ -52,6 +52,13 @@ pub fn read(file: io.File, from: Size, end: End) -> List<Entry> {
 
 // Adds an entry in place of any half-written one, and returns once it's durable.
 pub fn append(edit log: io.Appender, end: End, entry: Entry) -> End {
+  claim if succeeds { log.synced_size == log.size }
+  claim if succeeds {
+    result.size == end.size + 1 and log.size == result.size * entry_bytes
+  }
+
+  claim before io.Appender.cut_to(_, size) { size == end.size * entry_bytes }
+
   log.cut_to(end.size * entry_bytes)
 
   // A run that was killed may have left a whole entry unsynced. If the power failed during this

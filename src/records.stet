@@ -18,6 +18,9 @@ pub data StoredCheckpoint { checkpoint: Checkpoint, log_checksum: u32 }
 // Adds a checksum to a record's body. It carries on from `previous`, so in a file where that's the
 // checksum of the record before, each checksum covers the whole file up to there.
 pub fn seal(take body: List<u8>, previous: u32) -> List<u8> {
+  claim result.size == old body.size + checksum_bytes
+  claim unseal(result, previous) is some(found) and found == old body
+
   body.put_le32(crc.crc32(previous, body))
   body
 }

@@ -95,6 +95,15 @@ pub fn check(folder: Path) -> Report {
 
 // Saves a new ball, or with `amended`, replaces the ball that has that number.
 pub fn record(folder: Path, ball: Ball, amended: Int? = none) -> Saved {
+  // It's reported as saved just when the log has it, and no checkpoint gets ahead of the log.
+  claim succeeds == (log_file.append returned _)
+  claim log_file.append.calls.size <= 1
+  claim before log_file.append(_, _, entry) {
+    entry.ball == ball and (amended is none or amended == some(entry.number))
+  }
+
+  claim before checkpoint_file.replace_after(_, _, _, _) { log_file.append returned _ }
+
   var log = open_to_write(folder)
   end = log_file.find_end(log.file)
   var current = recover(folder, log.file, end, amended)
