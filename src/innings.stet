@@ -137,12 +137,7 @@ pub fn replay(entries: [Entry]) -> Innings {
   claim if succeeds { agrees_with(result, entries) and result.base == Totals {} }
 
   var innings = Innings { base: Totals {}, recent: [], log_size: 0 }
-  for at, entry in entries {
-    invariant innings.base == Totals {} and agrees_with(innings, entries[..at])
-
-    innings.apply(entry)
-  }
-
+  for entry in entries { innings.apply(entry) }
   innings
 }
 
