@@ -12,3 +12,14 @@
 4. A checkpoint is never used once a ball in it has been amended, even if the crash came right after the amendment was saved.
 5. An over is six legal balls. Wides and no-balls add their runs and wickets, but don't count toward the six.
 6. Each finished over gets a checkpoint, and reopening replays only the balls since the last one.
+
+## Other rules
+- One ball can have from 0 to 65,535 runs, which is what an entry has room for.
+- A batter can be out on any kind of ball.
+- Only `start` creates an innings, and it refuses a folder that has one. So a mistyped name can't begin a second score.
+- Commands on the same innings wait their turn.
+- A bad last entry is taken to be half-written, and the next ball or amendment replaces it. Later damage to that one entry looks the same, and isn't reported.
+- Any other bad entry is damage. A command that reads it exits with 4 and changes nothing. Only `check` and `balls` always read the whole log.
+- If the checkpoints can't be written, the ball is still saved, and the command warns and exits with 0. After that or a crash, reopening replays from an earlier checkpoint until the next ball or amendment.
+- If the checkpoints' file exists but can't be read, a command that needs it exits with 3.
+- The log is the truth. If an older copy of it is restored, the checkpoints that came after that copy are ignored.
