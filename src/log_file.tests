@@ -8,8 +8,8 @@ fn entry(number: Size) -> Entry { Entry { number, ball: Ball { runs: 4 } } }
 fn add(numbers: [Size]) {
   var log = io.open_appender("log")
   for number in numbers {
-    end = find_end(log.file)
-    expect append(edit log, end, entry(number)) == find_end(log.file)
+    end = append(edit log, find_end(log.file), entry(number))
+    expect end == find_end(log.file)
   }
 }
 
@@ -58,4 +58,32 @@ test "a good last entry isn't taken for torn because the checksum before it is d
   add([1, 2])
   flip_byte(each(12..16))
   expect find_end(io.open("log")) fails Damaged { position: 0 }
+}
+
+// Leaves the log as a run does that's killed between writing its entry and syncing it.
+fn add_without_sync(number: Size) {
+  var log = io.open_appender("log")
+  log.add(records.seal(records.encode_entry(entry(number)), find_end(log.file).checksum))
+}
+
+test "a power cut doesn't turn an entry that a killed run left unsynced into damage" {
+  // The 32nd entry ends a sector, so the disk can lose it and keep the 33rd.
+  numbers = List.filled_by(33, index => Size(index + 1))
+  add(numbers[..31])
+  add_without_sync(32)
+
+  changes = each(0..=6)
+  Disk.power_loss_after = changes
+  is_saved = {
+    add([33])
+    true
+  } catch io.Error(_) {
+    false
+  }
+
+  if changes == 6 { expect is_saved }  // So the power was cut at each of the changes.
+  Disk.restart(each(0..16))
+
+  found = numbers_from(0)
+  expect numbers.starts_with(found) and found.size >= if is_saved { 33 } else { 31 }
 }

@@ -78,6 +78,22 @@ test "a damaged checkpoint is passed over, and then rebuilt" {
   expect saved_checkpoints().starts_with(before[..checkpoint_bytes])
 }
 
+test "the checkpoints that a command wrote survive a power cut" {
+  // These create the file of checkpoints, add to it, rebuild it and cut it short.
+  (count, ball, amended, overs) = each<(Int, Ball, Int?, Int)>(
+    (5, single, none, 1),
+    (11, single, none, 2),
+    (13, wide, some(1), 2),
+    (12, wide, some(8), 1),
+  )
+  start_with_singles(count)
+  _ = record(game, ball, amended)
+  written = saved_checkpoints()
+
+  Disk.restart(0)  // This loses everything that wasn't synced.
+  expect saved_checkpoints() == written and reopen().base.overs() == overs
+}
+
 test "the checkpoints of another log aren't used, even if its last ball is the same" {
   start("other")
   for runs in [4, 1, 1, 1, 1, 1] { _ = record("other", Ball { runs: u16(runs) }) }
