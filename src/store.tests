@@ -1,4 +1,5 @@
 import system { FakeDisk }
+import tasks
 import ./records { checkpoint_bytes, entry_bytes }
 
 with Fs, Disk, FileInfo, FileControl = FakeDisk.new()
@@ -78,6 +79,18 @@ test "a damaged checkpoint is passed over, and then rebuilt" {
   expect saved_checkpoints().starts_with(before[..checkpoint_bytes])
 }
 
+test "a checkpoint in another over's place is passed over, and then rebuilt" {
+  start_with_singles(13)
+  before = saved_checkpoints()
+  (first, second) = (before[..checkpoint_bytes], before[checkpoint_bytes..])
+  (misplaced, usable_overs) =
+    each((concat([second]), 0), (concat([second, first]), 0), (concat([first, first, second]), 1))
+  io.save(checkpoints_path(game), misplaced)
+  expect reopen().base.overs() == usable_overs and score(game).runs == 13
+
+  expect_up_to_date(record(game, single), List.filled(14, single))
+}
+
 test "the checkpoints that a command wrote survive a power cut" {
   // These create the file of checkpoints, add to it, rebuild it and cut it short.
   (count, ball, amended, overs) = each<(Int, Ball, Int?, Int)>(
@@ -102,6 +115,54 @@ test "the checkpoints of another log aren't used, even if its last ball is the s
   start_with_singles(count)
   io.copy_file(checkpoints_path("other"), checkpoints_path(game))
   expect score(game).runs == count
+}
+
+// Holds the writer's lock for a while with a ball in the log, and then takes the ball back, as a
+// command does whose sync is slow and fails.
+fn write_and_take_back() {
+  var log = open_to_write(game)
+  end = log_file.find_end(log.file)
+  _ = log_file.append(edit log, end, Entry { number: end.size + 1, ball: wide })
+  _ = tasks.sleep(2s)
+  log.cut_to(end.size * entry_bytes)
+}
+
+type Reader = score | list_balls | check
+
+fn count_balls(reader: Reader) -> Size {
+  match reader {
+    :score => score(game).balls
+    :list_balls => list_balls(game).size
+    :check => check(game).totals.balls
+  }
+}
+
+test "a reader waits for a writer, so it never shows a ball that isn't saved in the end" {
+  start_with_singles(2)
+  reader = each(Reader.all)
+  (count, _) = tasks.all(() => {
+    _ = tasks.sleep(1s)
+    count_balls(reader)
+  }, write_and_take_back)
+
+  expect count == 2
+}
+
+test "a writer waits for a reader, and another reader doesn't" {
+  start_with_singles(2)
+  (_, saved) = tasks.all(
+    () => {
+      log = open_to_read(game)
+      _ = tasks.sleep(2s)
+      expect score(game).balls == 2 and log.size() == 2 * entry_bytes
+    },
+    () => {
+      _ = tasks.sleep(1s)
+      record(game, single)
+    },
+  )
+
+  expect saved.number == 3
 }
 
 // Each `pick` is taken modulo the number of things that there are to pick from.
