@@ -11,22 +11,82 @@ pub data Damaged { position: Size }
 // Where the log's whole entries end: their number, and a checksum of them all.
 pub data End { size: Size, checksum: u32 }
 
+// In the claims, `contents` is the file's bytes, and `log` is the entries that they stand for.
+pub spec fn checksum_in(contents: [u8], size: Int) -> u32 {
+  if size <= 0 { 0 } else { contents.le32(size * entry_bytes - 4) else 0 }
+}
+
+// Whether there's a whole record at this position, with the right checksum.
+spec fn is_intact_at(contents: [u8], position: Int) -> Bool {
+  at = position * entry_bytes
+  0 <= at <= contents.size - entry_bytes
+    and records.is_sealed(contents[at..at + entry_bytes], checksum_in(contents, position))
+}
+
+spec fn has_entry_at(contents: [u8], position: Int, entry: Entry) -> Bool {
+  at = position * entry_bytes
+  is_intact_at(contents, position) and records.decode_entry(contents[at..at + 12]) == entry
+}
+
+// Whether the file has just these entries, and perhaps one half-written record after them.
+pub spec fn is_file_of(contents: [u8], log: [Entry]) -> Bool {
+  log.size * entry_bytes <= contents.size <= (log.size + 1) * entry_bytes
+    and not is_intact_at(contents, log.size)
+    and every position, entry in log { has_entry_at(contents, position, entry) }
+}
+
+pub spec fn is_end_of(end: End, contents: [u8], log: [Entry]) -> Bool {
+  is_file_of(contents, log)
+    and end.size == log.size
+    and end.checksum == checksum_in(contents, log.size)
+}
+
 // The checksum of the first `size` entries, as the last of them gives it.
 pub fn checksum_at(file: io.File, size: Size) -> u32 {
+  claim every contents: List<u8> {
+    if succeeds and io.holds(file.name, contents) { result == checksum_in(contents, size) }
+  }
+
   if size == 0 { 0 } else { records.checksum_of(read_records(file, size - 1, size)) }
 }
 
 fn read_records(file: io.File, from: Size, to: Size) -> List<u8> {
+  claim if succeeds { result.size == (to - from) * entry_bytes }
+  claim every contents: List<u8> {
+    if succeeds and io.holds(file.name, contents) and from < to {
+      to * entry_bytes <= contents.size and result == contents[from * entry_bytes..to * entry_bytes]
+    }
+  }
+
   file.read_exact(from * entry_bytes, (to - from) * entry_bytes) else fail file.error(:changed)
 }
 
 fn is_intact(file: io.File, position: Size) -> Bool {
+  claim every contents: List<u8> {
+    if succeeds and io.holds(file.name, contents) { result == is_intact_at(contents, position) }
+  }
+
   record = read_records(file, position, position + 1)
   records.unseal(record, checksum_at(file, position)) is not none
 }
 
 // Finds the end of the log, leaving out a half-written record.
 pub fn find_end(file: io.File) -> End {
+  claim never uses files except [files.read]
+  claim every contents: List<u8>, log: List<Entry> {
+    if io.holds(file.name, contents) and is_file_of(contents, log) {
+      if succeeds { is_end_of(result, contents, log) } else { fails io.Error }
+    }
+  }
+
+  // However damaged the file is, at most one record is left out, and never a good one.
+  claim every contents: List<u8> {
+    if succeeds and io.holds(file.name, contents) {
+      0 <= contents.size - result.size * entry_bytes <= entry_bytes
+        and not is_intact_at(contents, result.size)
+    }
+  }
+
   slots = file.size().ceil_div(entry_bytes)
   is_torn = file.size() % entry_bytes != 0 or (slots > 0 and not is_intact(file, slots - 1))
   size = if is_torn { slots - 1 } else { slots }
@@ -38,9 +98,33 @@ pub fn find_end(file: io.File) -> End {
 
 // Reads the entries from position `from` to the end.
 pub fn read(file: io.File, from: Size, end: End) -> List<Entry> {
+  claim never uses files except [files.read]
+  claim every contents: List<u8>, log: List<Entry> {
+    if io.holds(file.name, contents) and is_end_of(end, contents, log) and from <= log.size {
+      if succeeds { result == log[from..] } else { fails io.Error }
+    }
+  }
+
+  // Whatever the file holds, no entry is returned whose checksum is wrong.
+  claim every contents: List<u8> {
+    if succeeds and io.holds(file.name, contents) {
+      every index, entry in result { has_entry_at(contents, from + index, entry) }
+    }
+  }
+
   var entries = List<Entry>(), previous = checksum_at(file, from)
   bytes = read_records(file, from, end.size)
   for record in bytes.chunks(entry_bytes) {
+    invariant entries.size <= end.size - from
+    invariant _rest.remaining()
+      == bytes[entries.size * entry_bytes..].chunks(entry_bytes).remaining()
+    invariant every contents: List<u8> {
+      if io.holds(file.name, contents) {
+        previous == checksum_in(contents, from + entries.size)
+          and every index, entry in entries { has_entry_at(contents, from + index, entry) }
+      }
+    }
+
     damaged = Damaged { position: from + entries.size }
     body = records.unseal(record, previous) else fail damaged
     entries.push(records.decode_entry(body) else fail damaged)

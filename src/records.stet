@@ -15,11 +15,18 @@ pub const checkpoint_bytes = 56
 // `log_checksum` covers the entries that the checkpoint was made from.
 pub data StoredCheckpoint { checkpoint: Checkpoint, log_checksum: u32 }
 
+// Whether the record ends with the checksum of its body, carried on from `previous`.
+pub spec fn is_sealed(record: [u8], previous: u32) -> Bool {
+  record.size >= 4
+    and record.le32(record.size - 4) == some(crc.crc32_of(previous, record[..record.size - 4]))
+}
+
 // Adds a checksum to a record's body. It carries on from `previous`, so in a file where that's the
 // checksum of the record before, each checksum covers the whole file up to there.
 pub fn seal(take body: List<u8>, previous: u32) -> List<u8> {
   claim result.size == old body.size + checksum_bytes
   claim unseal(result, previous) is some(found) and found == old body
+  claim is_sealed(result, previous) and result[..result.size - checksum_bytes] == old body
 
   body.put_le32(crc.crc32(previous, body))
   body
@@ -34,6 +41,9 @@ pub fn checksum_of(record: [u8]) -> u32 {
 // Returns the record's body, or none if its checksum is wrong.
 pub fn unseal(record: [u8], previous: u32) -> [u8]? {
   require record.size >= checksum_bytes
+
+  claim (result is not none) == is_sealed(record, previous)
+  claim if result is some(body) { body == record[..record.size - checksum_bytes] }
 
   body = record[..record.size - checksum_bytes]
   if crc.crc32(previous, body) == checksum_of(record) { body } else { none }
