@@ -134,6 +134,11 @@ pub fn read(file: io.File, from: Size, end: End) -> List<Entry> {
   entries
 }
 
+// Whether the turn has written nothing yet to a file that held `found`.
+pub spec fn is_unchanged(log: io.Appender, found: [u8]) -> Bool {
+  log.added.is_empty() and log.size == found.size
+}
+
 // Adds an entry in place of any half-written one, and returns once it's durable.
 pub fn append(edit log: io.Appender, end: End, entry: Entry) -> End {
   claim if succeeds { log.synced_size == log.size }
@@ -141,7 +146,30 @@ pub fn append(edit log: io.Appender, end: End, entry: Entry) -> End {
     result.size == end.size + 1 and log.size == result.size * entry_bytes
   }
 
+  // The earlier entries' bytes are kept, and the file then has those entries and this one.
+  claim every found: List<u8>, entries: List<Entry> {
+    if succeeds and is_unchanged(old log, found) and is_end_of(end, found, entries) {
+      found[..entries.size * entry_bytes].is_prefix_of(log.contents(found))
+        and is_end_of(result, log.contents(found), entries + [entry])
+    }
+  }
+
+  // Even a call that fails or is killed cuts off no entry, and writes only to a file that's synced.
   claim before io.Appender.cut_to(_, size) { size == end.size * entry_bytes }
+  claim before io.Appender.add(turn, _) {
+    turn.synced_size == turn.size and turn.size == end.size * entry_bytes
+  }
+
+  claim before io.Appender.add(_, _) {
+    after io.Appender.cut_to(_, _) returned _ { io.Appender.sync returned _ }
+  }
+
+  claim io.Appender.add.calls.size <= 1
+  claim if succeeds {
+    after io.Appender.add(_, _) returned _ { io.Appender.sync returned _ }
+  }
+
+  claim never uses files except [io.Appender.cut_to, io.Appender.add, io.Appender.sync]
 
   log.cut_to(end.size * entry_bytes)
 
@@ -153,4 +181,14 @@ pub fn append(edit log: io.Appender, end: End, entry: Entry) -> End {
   log.add(record)
   log.sync()
   End { size: end.size + 1, checksum: records.checksum_of(record) }
+}
+
+// Whatever a crash leaves of the next record, short of an intact one, the file has the same
+// entries.
+pub proof fn torn_record_leaves_no_mark(contents: [u8], log: [Entry], torn: [u8]) {
+  require is_file_of(contents, log)
+  require torn.size < entry_bytes
+    or (torn.size == entry_bytes and not records.is_sealed(torn, checksum_in(contents, log.size)))
+
+  claim is_file_of(contents[..log.size * entry_bytes] + torn, log)
 }
