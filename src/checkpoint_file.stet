@@ -1,16 +1,72 @@
 // The file of checkpoints, which has a record for each finished over, in order. Any record in it
 // may be torn, stale or from another log, so each is checked when it's used.
 import io
-import ./innings { Checkpoint }
+import ./innings { Checkpoint, Entry, was_made_from }
 import ./log_file
 import ./records { StoredCheckpoint, checkpoint_bytes }
 
+// Whether these bytes have an intact record of this checkpoint, after `index` other records.
+spec fn has_record_at(contents: [u8], index: Int, stored: StoredCheckpoint) -> Bool {
+  at = index * checkpoint_bytes
+  0 <= at <= contents.size - checkpoint_bytes
+    and records.is_sealed(contents[at..at + checkpoint_bytes], 0)
+    and records.decode_checkpoint(contents[at..at + 52]) == stored
+}
+
+// Whether the file has this checkpoint for this over, in that over's own place.
+pub spec fn has_checkpoint(contents: [u8], over: Int, stored: StoredCheckpoint) -> Bool {
+  has_record_at(contents, over - 1, stored) and stored.checkpoint.totals.legal_balls / 6 == over
+}
+
+// Whether the checkpoint's checksum says that it was made from the first `size` entries or fewer.
+pub spec fn matches_log(stored: StoredCheckpoint, log_contents: [u8], size: Int) -> Bool {
+  stored.checkpoint.replay_from <= stored.checkpoint.log_size <= size
+    and log_file.checksum_in(log_contents, stored.checkpoint.log_size) == stored.log_checksum
+}
+
+// Whether every intact record was right for this log when it was made. Any may be stale by now.
+pub spec fn is_made_from(contents: [u8], log: [Entry]) -> Bool {
+  every index: Size, stored: StoredCheckpoint {
+    if has_record_at(contents, index, stored) { was_made_from(stored.checkpoint, log) }
+  }
+}
+
+// What recovery takes on trust: no checkpoint passes both of its checksums unless it was made from
+// this log. This allows torn and stale records, and those of another log.
+pub spec fn is_honest(contents: [u8], log_contents: [u8], log: [Entry]) -> Bool {
+  every over: Size, stored: StoredCheckpoint {
+    if has_checkpoint(contents, over, stored) and matches_log(stored, log_contents, log.size) {
+      was_made_from(stored.checkpoint, log)
+    }
+  }
+}
+
+// Whether `added` is a record for each of these checkpoints, in order, and nothing else.
+pub spec fn are_records_of(added: [u8], checkpoints: [Checkpoint], log_checksum: u32) -> Bool {
+  added.size == checkpoints.size * checkpoint_bytes and every index, checkpoint in checkpoints {
+    has_record_at(added, index, StoredCheckpoint { checkpoint, log_checksum })
+  }
+}
+
 // The number of overs that the file has a record for.
-pub fn overs(file: io.File) -> Size { file.size() / checkpoint_bytes }
+pub fn overs(file: io.File) -> Size {
+  claim every contents: List<u8> {
+    if succeeds and io.holds(file.name, contents) { result == contents.size / checkpoint_bytes }
+  }
+
+  file.size() / checkpoint_bytes
+}
 
 // Returns the checkpoint at the end of this over, counting from 1, or none if its record is torn or
 // damaged.
 pub fn read(file: io.File, over: Size) -> StoredCheckpoint? {
+  claim never uses files except [files.read]
+  claim every contents: List<u8>, stored: StoredCheckpoint {
+    if succeeds and io.holds(file.name, contents) {
+      (result == some(stored)) == has_checkpoint(contents, over, stored)
+    }
+  }
+
   record = try file.read_exact((over - 1) * checkpoint_bytes, checkpoint_bytes)
   stored = try records.decode_checkpoint(try records.unseal(record, 0))
   if stored.checkpoint.totals.overs() == over { stored } else { none }
@@ -19,25 +75,87 @@ pub fn read(file: io.File, over: Size) -> StoredCheckpoint? {
 // Whether the log begins with the entries that the checkpoint was made from. It may not if one of
 // the files was restored from a backup.
 pub fn is_from_log(stored: StoredCheckpoint, log: io.File, end: log_file.End) -> Bool {
+  claim never uses files except [files.read]
+  claim every contents: List<u8> {
+    if succeeds and io.holds(log.name, contents) {
+      result == matches_log(stored, contents, end.size)
+    }
+  }
+
   checkpoint = stored.checkpoint
   checkpoint.replay_from <= checkpoint.log_size <= end.size
     and log_file.checksum_at(log, checkpoint.log_size) == stored.log_checksum
 }
 
-// Discards all but the first `kept` checkpoints, and adds those that were made from the log that
-// ends at `end`.
-pub fn replace_after(path: Path, kept: Size, checkpoints: [Checkpoint], end: log_file.End) {
-  kept_bytes = kept * checkpoint_bytes
-  if checkpoints.is_empty() and (io.stat(path)?.size else 0) == kept_bytes { return }
+fn encode_all(checkpoints: [Checkpoint], log_checksum: u32) -> List<u8> {
+  claim are_records_of(result, checkpoints, log_checksum)
 
   var added = List<u8>()
-  for checkpoint in checkpoints {
-    stored = StoredCheckpoint { checkpoint, log_checksum: end.checksum }
+  for at, checkpoint in checkpoints {
+    invariant are_records_of(added, checkpoints[..at], log_checksum)
+
+    stored = StoredCheckpoint { checkpoint, log_checksum }
     added.append(records.seal(records.encode_checkpoint(stored), 0))
   }
 
+  added
+}
+
+// Discards all but the first `kept` checkpoints, and adds those that were made from the log that
+// ends at `end`.
+pub fn replace_after(path: Path, kept: Size, checkpoints: [Checkpoint], end: log_file.End) {
+  claim before io.open_appender(opened, _, _, _) { opened == path }
+  claim before io.Appender.cut_to(_, size) { size == kept * checkpoint_bytes }
+  claim before io.Appender.add(file, added) {
+    file.size == kept * checkpoint_bytes and are_records_of(added, checkpoints, end.checksum)
+  }
+
+  claim if succeeds and not checkpoints.is_empty() { io.Appender.add returned _ }
+  claim if succeeds {
+    after io.Appender.add(_, _) returned _ { io.Appender.sync returned _ }
+  }
+
+  claim never uses files except [
+    files.read,
+    io.open_appender,
+    io.Appender.cut_to,
+    io.Appender.add,
+    io.Appender.sync,
+  ]
+
+  kept_bytes = kept * checkpoint_bytes
+  if checkpoints.is_empty() and (io.stat(path)?.size else 0) == kept_bytes { return }
+
+  added = encode_all(checkpoints, end.checksum)
   var file = io.open_appender(path)
   file.cut_to(kept_bytes)
   file.add(added)
   file.sync()
+}
+
+// A file that has only this log's checkpoints stays so when the log grows, and wherever a kill
+// stops `replace_after`. So in such a file, recovery takes nothing on trust.
+pub proof fn stays_made_from_log(
+  contents: [u8],
+  log: [Entry],
+  entry: Entry,
+  kept: Size,
+  checkpoints: [Checkpoint],
+  log_checksum: u32,
+  added: [u8],
+) {
+  require is_made_from(contents, log) and kept * checkpoint_bytes <= contents.size
+  require every checkpoint in checkpoints { was_made_from(checkpoint, log + [entry]) }
+  require are_records_of(added, checkpoints, log_checksum)
+
+  claim is_made_from(contents, log + [entry])
+  claim every written in 0..=added.size {
+    is_made_from(contents[..kept * checkpoint_bytes] + added[..written], log + [entry])
+  }
+}
+
+pub proof fn own_checkpoints_are_honest(contents: [u8], log_contents: [u8], log: [Entry]) {
+  require contents.is_empty() or is_made_from(contents, log)
+
+  claim is_honest(contents, log_contents, log)
 }
