@@ -64,6 +64,11 @@ pub spec fn was_made_from(checkpoint: Checkpoint, log: [Entry]) -> Bool {
     and is_score_so_far(checkpoint.totals, log[..checkpoint.log_size])
 }
 
+// Whether one of the checkpoint's balls has been amended since it was made.
+pub spec fn is_stale_in(checkpoint: Checkpoint, log: [Entry]) -> Bool {
+  any at in checkpoint.log_size..log.size { 1 <= log[at].number <= checkpoint.totals.balls }
+}
+
 // Whether the innings has the log's balls from its checkpoint on, and knows where each began.
 spec fn has_recent_balls(innings: Innings, log: [Entry]) -> Bool {
   skipped = innings.base.balls
@@ -100,6 +105,11 @@ pub fn resume(checkpoint: Checkpoint, entries: [Entry]) -> Innings {
   }
 
   claim if is_stale { fails } else { never fails Stale }
+  claim every log: List<Entry> {
+    if was_made_from(checkpoint, log) and entries == log[checkpoint.replay_from..] {
+      if is_stale_in(checkpoint, log) { fails } else { never fails Stale }
+    }
+  }
 
   // Nothing else is refused in a log that's in order.
   claim every log: List<Entry> {

@@ -3,9 +3,10 @@
 // lock on the log covers both files.
 import io
 import ./checkpoint_file
-import ./innings { Entry, Innings }
+import ./innings { Entry, Innings, agrees_with, balls_in, is_in_order }
 import ./log_file
-import ./scoring { Ball, Totals }
+import ./records { StoredCheckpoint }
+import ./scoring { Ball, Totals, is_score_of }
 
 pub type Refusal = not_started | already_started | not_bowled(number: Int)
 
@@ -22,6 +23,39 @@ pub data WrongCheckpoint { over: Size }
 fn log_path(folder: Path) -> Path { "{folder}/balls.log" }
 fn checkpoints_path(folder: Path) -> Path { "{folder}/checkpoints" }
 
+// For claims: the bytes of the two files, and the entries that the log's bytes stand for. A missing
+// file of checkpoints is like an empty one.
+data Files { log_bytes: List<u8>, checkpoint_bytes: List<u8>, log: List<Entry> }
+
+spec fn Files.checkpoint_count(self) -> Int { @checkpoint_bytes.size / records.checkpoint_bytes }
+
+// Whether every read so far has found these files. The log may end in a half-written entry, and any
+// checkpoint may be torn, stale or from another log.
+spec fn folder_holds(folder: Path, files: Files) -> Bool {
+  io.holds(log_path(folder).display(), files.log_bytes)
+    and io.holds(checkpoints_path(folder).display(), files.checkpoint_bytes)
+    and log_file.is_file_of(files.log_bytes, files.log)
+    and is_in_order(files.log)
+    and checkpoint_file.is_honest(files.checkpoint_bytes, files.log_bytes, files.log)
+}
+
+spec fn holds_up_to(folder: Path, files: Files, end: log_file.End) -> Bool {
+  folder_holds(folder, files) and log_file.is_end_of(end, files.log_bytes, files.log)
+}
+
+// Whether the file has this checkpoint for this over, and it's from this log and isn't stale.
+spec fn is_usable(stored: StoredCheckpoint, over: Int, files: Files) -> Bool {
+  checkpoint_file.has_checkpoint(files.checkpoint_bytes, over, stored)
+    and checkpoint_file.matches_log(stored, files.log_bytes, files.log.size)
+    and not innings.is_stale_in(stored.checkpoint, files.log)
+}
+
+// Whether it's the file's last checkpoint, and would still be usable once `amended` is amended.
+spec fn is_last_and_usable(stored: StoredCheckpoint, files: Files, amended: Int?) -> Bool {
+  is_usable(stored, files.checkpoint_count(), files)
+    and if amended is some(number) { number > stored.checkpoint.totals.balls }
+}
+
 pub fn start(folder: Path) {
   io.make_folders(folder)
   io.save_new(log_path(folder), []) catch io.Error { reason: :exists, .. } {
@@ -31,6 +65,9 @@ pub fn start(folder: Path) {
 
 // Writers wait until the file is closed, so a reader never sees part of a change.
 fn open_to_read(folder: Path) -> io.File {
+  claim if succeeds { result.name == log_path(folder).display() }
+  claim if fails Refusal(_) { io.open failed io.Error { reason: :missing, .. } }
+
   log = io.open(log_path(folder)) catch io.Error { reason: :missing, .. } {
     fail Refusal.not_started
   }
@@ -48,18 +85,64 @@ fn open_to_write(folder: Path) -> io.Appender {
 // Rebuilds the innings from the last checkpoint that can be trusted, or else from the whole log. If
 // a ball is about to be amended, the checkpoint has to be from before that ball.
 fn recover(folder: Path, log: io.File, end: log_file.End, amended: Int? = none) -> Innings {
+  proved require log.name == log_path(folder).display()
+
+  claim never uses files except [files.read]
+  claim every files: Files {
+    if holds_up_to(folder, files, end) {
+      if succeeds { agrees_with(result, files.log) } else { fails io.Error }
+    }
+  }
+
+  claim if succeeds and amended is some(number) and number >= 1 { result.base.balls < number }
+
+  // It starts from the beginning, or from a checkpoint in the file that isn't stale.
+  claim every files: Files {
+    if succeeds and holds_up_to(folder, files, end) {
+      result.base == Totals {} or any stored: StoredCheckpoint {
+        is_usable(stored, result.base.overs(), files) and result.base == stored.checkpoint.totals
+      }
+    }
+  }
+
+  // The file's last checkpoint is used whenever it can be.
+  claim every files: Files, last: StoredCheckpoint {
+    if succeeds
+        and holds_up_to(folder, files, end)
+        and io.open never failed
+        and is_last_and_usable(last, files, amended) {
+      result.base == last.checkpoint.totals
+    }
+  }
+
   file = io.open(checkpoints_path(folder)) catch io.Error { reason: :missing, .. } {
     return replay_all(log, end)
   }
 
   var first_amended = amended
   for over in reverse 1..=checkpoint_file.overs(file) {
+    invariant if amended is some(number) { first_amended is some(first) and first <= number }
+    invariant every files: Files, last: StoredCheckpoint {
+      if holds_up_to(folder, files, end) and is_last_and_usable(last, files, amended) {
+        over == files.checkpoint_count() and first_amended == amended
+      }
+    }
+
     stored = checkpoint_file.read(file, over) else continue
     checkpoint = stored.checkpoint
     if first_amended is some(number) and number <= checkpoint.totals.balls { continue }
     if not checkpoint_file.is_from_log(stored, log, end) { continue }
 
     entries = log_file.read(log, checkpoint.replay_from, end)
+    prove every files: Files {
+      if holds_up_to(folder, files, end) {
+        checkpoint_file.has_checkpoint(files.checkpoint_bytes, over, stored)
+          and checkpoint_file.matches_log(stored, files.log_bytes, files.log.size)
+          and innings.was_made_from(checkpoint, files.log)
+          and entries == files.log[checkpoint.replay_from..]
+      }
+    }
+
     return innings.resume(checkpoint, entries) catch innings.Stale(stale) {
       first_amended = stale.number  // This saves reading the log again for each stale checkpoint.
       continue
@@ -70,21 +153,64 @@ fn recover(folder: Path, log: io.File, end: log_file.End, amended: Int? = none) 
 }
 
 fn replay_all(log: io.File, end: log_file.End) -> Innings {
+  claim if succeeds { result.base == Totals {} }
+  claim every contents: List<u8>, entries: List<Entry> {
+    if io.holds(log.name, contents) and log_file.is_end_of(end, contents, entries) {
+      if succeeds {
+        agrees_with(result, entries)
+      } else {
+        fails io.Error or not is_in_order(entries)
+      }
+    }
+  }
+
   innings.replay(log_file.read(log, 0, end))
 }
 
 pub fn score(folder: Path) -> Totals {
+  claim never uses files except [files.read, io.File.lock]
+
+  // The score is that of a full replay, and nothing that a crash leaves is taken for damage.
+  claim every files: Files {
+    if folder_holds(folder, files) {
+      if succeeds {
+        is_score_of(result, balls_in(files.log))
+      } else {
+        fails io.Error or open_to_read failed _
+      }
+    }
+  }
+
   log = open_to_read(folder)
   recover(folder, log, log_file.find_end(log)).totals()
 }
 
 pub fn list_balls(folder: Path) -> List<Ball> {
+  claim never uses files except [files.read, io.File.lock]
+  claim every files: Files {
+    if folder_holds(folder, files) {
+      if succeeds { result == balls_in(files.log) } else { fails io.Error or open_to_read failed _ }
+    }
+  }
+
   log = open_to_read(folder)
   replay_all(log, log_file.find_end(log)).replayed_balls()
 }
 
 // Reads the whole log, and compares it with what reopening finds.
 pub fn check(folder: Path) -> Report {
+  claim never uses files except [files.read, io.File.lock]
+  claim every files: Files {
+    if folder_holds(folder, files) {
+      if succeeds {
+        is_score_of(result.totals, balls_in(files.log))
+          and result.amendments == files.log.size - balls_in(files.log).size
+      } else {
+        fails io.Error or open_to_read failed _
+      }
+    }
+  }
+
   log = open_to_read(folder)
   end = log_file.find_end(log)
   totals = replay_all(log, end).totals()
