@@ -110,7 +110,14 @@ pub fn replace_after(path: Path, kept: Size, checkpoints: [Checkpoint], end: log
     file.size == kept * checkpoint_bytes and are_records_of(added, checkpoints, end.checksum)
   }
 
-  claim if succeeds and not checkpoints.is_empty() { io.Appender.add returned _ }
+  // It writes unless there's nothing to add and nothing to discard.
+  claim if succeeds {
+    io.Appender.add returned _
+      or (checkpoints.is_empty() and any io.stat(at) returned found {
+        at == path and (found?.size else 0) == kept * checkpoint_bytes
+      })
+  }
+
   claim if succeeds {
     after io.Appender.add(_, _) returned _ { io.Appender.sync returned _ }
   }

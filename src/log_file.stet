@@ -134,9 +134,14 @@ pub fn read(file: io.File, from: Size, end: End) -> List<Entry> {
   entries
 }
 
-// Whether the turn has written nothing yet to a file that held `found`.
-pub spec fn is_unchanged(log: io.Appender, found: [u8]) -> Bool {
-  log.added.is_empty() and log.size == found.size
+// Whether none of the reads that `io.holds` is about was made. One that came after a write would
+// make that false, and the claims that depend on it would then say nothing.
+pub spec fn has_read_nothing() -> Bool {
+  io.File.size never called
+    and io.File.read_exact never called
+    and io.File.read_at never called
+    and io.File.read_all never called
+    and io.Reader.fill never called
 }
 
 // Adds an entry in place of any half-written one, and returns once it's durable.
@@ -148,7 +153,7 @@ pub fn append(edit log: io.Appender, end: End, entry: Entry) -> End {
 
   // The earlier entries' bytes are kept, and the file then has those entries and this one.
   claim every found: List<u8>, entries: List<Entry> {
-    if succeeds and is_unchanged(old log, found) and is_end_of(end, found, entries) {
+    if succeeds and (old log).added.is_empty() and is_end_of(end, found, entries) {
       found[..entries.size * entry_bytes].is_prefix_of(log.contents(found))
         and is_end_of(result, log.contents(found), entries + [entry])
     }
@@ -165,6 +170,7 @@ pub fn append(edit log: io.Appender, end: End, entry: Entry) -> End {
   }
 
   claim io.Appender.add.calls.size <= 1
+  claim has_read_nothing()
   claim if succeeds {
     after io.Appender.add(_, _) returned _ { io.Appender.sync returned _ }
   }

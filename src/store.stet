@@ -3,7 +3,7 @@
 // lock on the log covers both files.
 import io
 import ./checkpoint_file
-import ./innings { Entry, Innings, agrees_with, balls_in, is_in_order }
+import ./innings { Checkpoint, Entry, Innings, agrees_with, balls_in, is_in_order }
 import ./log_file
 import ./records { StoredCheckpoint }
 import ./scoring { Ball, Totals, is_score_of }
@@ -78,6 +78,12 @@ fn open_to_read(folder: Path) -> io.File {
 
 // Everyone else waits until the result is dropped.
 fn open_to_write(folder: Path) -> io.Appender {
+  claim if succeeds {
+    result.file.name == log_path(folder).display() and result.added.is_empty()
+  }
+
+  claim if fails Refusal(_) { io.exists returned false }
+
   if not io.exists(log_path(folder)) { fail Refusal.not_started }
   io.open_appender(log_path(folder))
 }
@@ -219,6 +225,33 @@ pub fn check(folder: Path) -> Report {
   Report { totals, amendments: end.size - totals.balls, checkpoint: recovered.base }
 }
 
+// Whether it's the number of the amended ball, which has been bowled, or else the next number.
+spec fn is_number_for(number: Int, amended: Int?, log: [Entry]) -> Bool {
+  count = balls_in(log).size
+  if amended is none {
+    number == count + 1
+  } else {
+    amended == some(number) and 1 <= number <= count
+  }
+}
+
+// Whether the last of the first `kept` checkpoints is still usable once the entry is added.
+spec fn can_keep(kept: Int, files: Files, entry: Entry) -> Bool {
+  kept == 0 or any stored: StoredCheckpoint {
+    is_usable(stored, kept, files) and stored.checkpoint.totals.balls < entry.number
+  }
+}
+
+// Whether there's a right and fresh checkpoint for each of the log's overs after the first `kept`.
+spec fn are_checkpoints_after(kept: Int, checkpoints: [Checkpoint], log: [Entry]) -> Bool {
+  kept + checkpoints.size == balls_in(log).count(ball => ball.kind is :legal) / 6
+    and every index, checkpoint in checkpoints {
+      innings.was_made_from(checkpoint, log)
+        and checkpoint.log_size == log.size
+        and checkpoint.totals.legal_balls == 6 * (kept + index + 1)
+    }
+}
+
 // Saves a new ball, or with `amended`, replaces the ball that has that number.
 pub fn record(folder: Path, ball: Ball, amended: Int? = none) -> Saved {
   // It's reported as saved just when the log has it, and no checkpoint gets ahead of the log.
@@ -229,6 +262,61 @@ pub fn record(folder: Path, ball: Ball, amended: Int? = none) -> Saved {
   }
 
   claim before checkpoint_file.replace_after(_, _, _, _) { log_file.append returned _ }
+  claim never uses files except [
+    files.read,
+    io.open_appender,
+    log_file.append,
+    checkpoint_file.replace_after,
+  ]
+
+  // Nothing is read afterward, so `files` below is what the folder held before the entry was added.
+  claim after log_file.append(_, _, _) returned _ { log_file.has_read_nothing() }
+
+  // A new ball gets the next number, only a ball that has been bowled can be amended, and the
+  // totals are those of a full replay. Nothing else is refused, short of a file error.
+  claim every files: Files {
+    if folder_holds(folder, files) {
+      if succeeds {
+        is_number_for(result.number, amended, files.log)
+          and is_score_of(
+            result.totals,
+            balls_in(files.log + [Entry { number: result.number, ball }]),
+          )
+      } else {
+        fails io.Error
+          or open_to_write failed _
+          or (amended is some(number) and not is_number_for(number, amended, files.log))
+      }
+    }
+  }
+
+  // The entry goes at the end of this folder's log, which stays in order.
+  claim before log_file.append(log, end, entry) {
+    log.file.name == log_path(folder).display() and log.added.is_empty() and every files: Files {
+      if folder_holds(folder, files) {
+        log_file.is_end_of(end, files.log_bytes, files.log)
+          and is_number_for(entry.number, amended, files.log)
+          and is_in_order(files.log + [entry])
+      }
+    }
+  }
+
+  // The checkpoints are kept up to one that's still good, and each later over gets a new one.
+  claim if succeeds {
+    (result.checkpoint_error is none) == (checkpoint_file.replace_after returned _)
+  }
+
+  claim if succeeds { checkpoint_file.replace_after called }
+  claim before checkpoint_file.replace_after(path, kept, checkpoints, end) {
+    path == checkpoints_path(folder) and any log_file.append(_, _, entry) returned new_end {
+      end == new_end and every files: Files {
+        if folder_holds(folder, files) {
+          can_keep(kept, files, entry)
+            and are_checkpoints_after(kept, checkpoints, files.log + [entry])
+        }
+      }
+    }
+  }
 
   var log = open_to_write(folder)
   end = log_file.find_end(log.file)
