@@ -7,6 +7,14 @@ import ./log_file
 import ./scoring { Ball, Kind, counted }
 import ./store
 
+// Only `start` and `record` write, and the log isn't read until it's locked.
+claim never uses files except [files.read, io.File.lock, store.start, store.record]
+
+claim before log_file.find_end(log) {
+  (any io.File.lock(locked, _, _) returned _ { locked.name == log.name })
+    or (any io.open_appender(_, _, _, _) returned turn { turn.file.name == log.name })
+}
+
 // Keeps the score of a cricket innings in the folder INNINGS.
 data Options { folder: cli.File, command: Command }
 
@@ -31,6 +39,9 @@ Options is cli.Cli { folder as "INNINGS", command as "COMMAND" }
 Delivery is cli.Cli { runs as "RUNS" }
 
 fn Delivery.ball(self) -> Ball {
+  claim result.runs == @runs and result.is_out == @out
+  claim (result.kind is :wide) == @wide and (result.kind is :no_ball) == @no_ball
+
   kind: Kind = if @wide { :wide } else if @no_ball { :no_ball } else { :legal }
   Ball { runs: @runs, kind, is_out: @out }
 }
@@ -56,6 +67,23 @@ fn describe(found: store.Report) -> Text {
 
 // Returns what to print. Nothing is printed until the work is done and the files are unlocked.
 fn run(folder: Path, command: Command) -> Text {
+  // What's recorded is what the command asked for, once, and it's acknowledged just when it's
+  // saved.
+  claim before store.record(at, ball, amended) {
+    at == folder and match command {
+      :ball(delivery) => ball == delivery.ball() and amended is none
+      :amend(number, delivery) => ball == delivery.ball() and amended == some(number)
+      :start | :score | :balls | :check => false
+    }
+  }
+
+  claim store.record.calls.size <= 1
+  claim if command is :ball(_) | :amend(_, _) { succeeds == (store.record returned _) }
+  claim before store.start(at) { at == folder and command is :start }
+  claim if succeeds and command is :score {
+    any store.score(at) returned totals { at == folder and result == "{totals.summary()}\n" }
+  }
+
   match command {
     :start => {
       store.start(folder)
@@ -82,6 +110,11 @@ fn report(exit: Exit, message: Str) -> u8 {
 }
 
 fn main() -> u8 {
+  claim run.calls.size <= 1
+  claim before io.write_stdout(output) {
+    any run(_, _) returned text { output == text }
+  }
+
   options = cli.read<Options>("scorer") catch e { return cli.report(e) }
   output = run(options.folder.path(), options.command) catch e {
     return match e {

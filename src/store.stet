@@ -57,6 +57,12 @@ spec fn is_last_and_usable(stored: StoredCheckpoint, files: Files, amended: Int?
 }
 
 pub fn start(folder: Path) {
+  // It makes an empty log, and can't replace one that's there.
+  claim never uses files except [io.make_folders, io.save_new]
+  claim succeeds == any io.save_new(path, contents, _) returned _ {
+    path == log_path(folder) and contents.is_empty()
+  }
+
   io.make_folders(folder)
   io.save_new(log_path(folder), []) catch io.Error { reason: :exists, .. } {
     fail Refusal.already_started
@@ -66,6 +72,10 @@ pub fn start(folder: Path) {
 // Writers wait until the file is closed, so a reader never sees part of a change.
 fn open_to_read(folder: Path) -> io.File {
   claim if succeeds { result.name == log_path(folder).display() }
+  claim if succeeds {
+    any io.File.lock(locked, _, _) returned _ { locked.name == result.name }
+  }
+
   claim if fails Refusal(_) { io.open failed io.Error { reason: :missing, .. } }
 
   log = io.open(log_path(folder)) catch io.Error { reason: :missing, .. } {
