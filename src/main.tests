@@ -142,6 +142,42 @@ test "a damaged log is reported by each command that needs that part, and left a
   })
 }
 
+test "an entry that has a good checksum but makes no sense is damage, even if it's the last" {
+  (at, byte, message) = each(
+    (0, u8(0), "the log skips to ball 0"),
+    (0, u8(4), "the log skips to ball 4"),
+    (10, u8('?'), "the log is damaged at entry 3"),
+  )
+  with_singles(3, () => {
+    good = contents(log)
+    var body = copy good[32..44]
+    body[at] = byte
+    damaged = concat([good[..32], records.seal(body, records.checksum_of(good[..32]))])
+    write_file(log, damaged)
+    for command in ["score", "balls", "check", "ball 4", "amend 1 4"] {
+      expect run_command("game {command}") == failure(4, message)
+    }
+
+    expect contents(log) == damaged
+  })
+}
+
+test "checkpoints that can't be read are a file error for each command that needs them" {
+  with_singles(7, () => {
+    before = contents(log)
+    main_host().edit_disk(disk => { disk.denied = [checkpoints] })
+    for command in ["score", "check", "ball 4", "amend 7 4"] {
+      outcome = run_command("game {command}")
+      expect outcome.exit_code == 3
+        and outcome.stdout == ""
+        and outcome.stderr.contains(checkpoints)
+    }
+
+    expect contents(log) == before
+    expect scorer("balls").ends_with("ball 7 (1.1): 1 run\n")
+  })
+}
+
 test "a ball isn't acknowledged if the disk is full" {
   with_singles(0, () => {
     set_disk_fault(:full)

@@ -117,6 +117,23 @@ test "the checkpoints of another log aren't used, even if its last ball is the s
   expect score(game).runs == count
 }
 
+test "after an older log is restored, its later checkpoints aren't used, however far it then grows" {
+  start_with_singles(8)
+  backup = io.read(log_path(game))
+  for _ in 0..11 { _ = record(game, single) }
+  io.save(log_path(game), backup)
+
+  // Only ball 9 differs this time, and each crash leaves the old checkpoints in place.
+  var balls = List.filled(8, single)
+  for ball in [Ball { runs: 4 }] + List.filled(11, single) {
+    expect reopen().base.overs() == 1 and score(game) == model_totals(balls)
+    record_and_crash(ball)
+    balls.push(ball)
+  }
+
+  expect_up_to_date(record(game, single), balls + [single])
+}
+
 // Holds the writer's lock for a while with a ball in the log, and then takes the ball back, as a
 // command does whose sync is slow and fails.
 fn write_and_take_back() {
