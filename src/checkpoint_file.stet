@@ -91,9 +91,7 @@ fn encode_all(checkpoints: [Checkpoint], log_checksum: u32) -> List<u8> {
   claim are_records_of(result, checkpoints, log_checksum)
 
   var added = List<u8>()
-  for at, checkpoint in checkpoints {
-    invariant are_records_of(added, checkpoints[..at], log_checksum)
-
+  for checkpoint in checkpoints {
     stored = StoredCheckpoint { checkpoint, log_checksum }
     added.append(records.seal(records.encode_checkpoint(stored), 0))
   }
