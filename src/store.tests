@@ -117,7 +117,7 @@ test "the checkpoints of another log aren't used, even if its last ball is the s
   expect score(game).runs == count
 }
 
-test "after an older log is restored, its later checkpoints aren't used, however far it then grows" {
+test "a restored log doesn't use the checkpoints made after it, however far it then grows" {
   start_with_singles(8)
   backup = io.read(log_path(game))
   for _ in 0..11 { _ = record(game, single) }
