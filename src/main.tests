@@ -264,6 +264,21 @@ test "whatever fails during a run of commands, none that was acknowledged is los
   })
 }
 
+test "a ball that's saved after a failed sync survives a power cut" {
+  // The first ball's sync fails, and so does the cut that would have taken it back.
+  faults = "error(Disk.sync_yielding, 3, failed(other)), "
+    + "error(Disk.truncate_and_reopen, 1, failed(other))"
+  with_singles(0, () => {
+    simulate(replay: faults, () => {
+      expect run_command("game ball 4").exit_code == 3
+      expect scorer("ball 6") == "saved ball 2: 10/0 in 0.2 overs (2 balls)\n"
+    })
+
+    power_loss()
+    expect scorer("score") == "10/0 in 0.2 overs (2 balls)\n"
+  })
+}
+
 table Concurrent | arguments: Str {
   four           | "game ball 4"
   wide           | "game ball 1 --wide --out"
