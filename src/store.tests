@@ -182,6 +182,62 @@ test "a writer waits for a reader, and another reader doesn't" {
   expect saved.number == 3
 }
 
+// Writes the log directly, which is quicker than recording this many balls.
+fn start_with_log_of_singles(count: Int) {
+  start(game)
+  var bytes = List<u8>(), checksum = u32(0)
+  for number in 1..=count {
+    bytes.append(records.seal(records.encode_entry(Entry { number, ball: single }), checksum))
+    checksum = records.checksum_of(bytes)
+  }
+
+  io.save(log_path(game), bytes)
+}
+
+type Mishap = kill | one_error | two_errors
+
+const most_changes = 14
+
+// Tries to record the ball, with the mishap after that many changes to the disk. Returns whether
+// the ball was acknowledged.
+fn record_with_mishap(edit disk: FakeDisk, ball: Ball, mishap: Mishap, changes: Int) -> Bool {
+  match mishap {
+    :kill => disk.snapshot_at = changes
+    :one_error => disk.failing_changes = [changes]
+    :two_errors => disk.failing_changes = [changes, 0]
+  }
+
+  before = disk.changes_tried
+  var is_saved = true
+  with Fs, Disk, FileInfo, FileControl = edit disk {
+    _ = record(game, ball) catch io.Error(_) { is_saved = false }
+  }
+
+  expect disk.changes_tried - before <= most_changes  // So each change gets its turn.
+  is_acknowledged = is_saved and not disk.has_snapshot()
+  disk = disk.at_snapshot()
+  (disk.failing_changes, disk.snapshot_at) = ([], -1)
+  is_acknowledged
+}
+
+test "whatever befalls two commands in a row, the next ball and its score survive a power cut" {
+  // A failed sync loses whole blocks of 256 entries. The next begins one, ends one or does neither.
+  start_with_log_of_singles(each(0, 1, 255))
+  var disk = Disk.at_snapshot(), acknowledged = List<Ball>()
+  for ball in [Ball { runs: 2 }, Ball { runs: 3 }] {
+    if record_with_mishap(edit disk, ball, each(Mishap.all), each(0..most_changes)) {
+      acknowledged.push(ball)
+    }
+  }
+
+  with Fs, Disk, FileInfo, FileControl = edit disk {
+    saved = record(game, Ball { runs: 4 })
+    Disk.restart(0)
+    balls = list_balls(game)
+    expect model_totals(balls) == saved.totals and acknowledged.all(ball => balls.has(ball))
+  }
+}
+
 // Each `pick` is taken modulo the number of things that there are to pick from.
 type Step =
   | bowl(Ball)
