@@ -20,6 +20,7 @@
 - Commands on the same innings wait their turn.
 - A bad last entry is taken to be half-written, and the next ball or amendment replaces it. Later damage to that one entry looks the same, and isn't reported.
 - Any other bad entry is damage. A command that reads it exits with 4 and changes nothing. Only `check` and `balls` always read the whole log.
+- `ball` and `amend` have to be able to make files in the folder. After one that was killed or failed, the next needs room for a copy of the log, and a hard link to the old log no longer follows it.
 - If the checkpoints can't be written, the ball is still saved, and the command warns and exits with 0. After that or a crash, reopening replays from an earlier checkpoint until the next ball or amendment.
 - If the checkpoints' file exists but can't be read, a command that needs it exits with 3.
 - The log is the truth. If an older copy of it is restored, the checkpoints that came after that copy are ignored.

@@ -9,6 +9,7 @@ with scenarios
 
 const log = "game/balls.log"
 const checkpoints = "game/checkpoints"
+const mark = "game/balls.log.unsynced"
 
 // Runs a command that has to succeed, and returns what it printed.
 fn scorer(command: Str) -> Text {
@@ -236,6 +237,13 @@ test "a ball is saved completely or not at all over a torn entry and stale check
   })
 }
 
+test "a ball is saved completely or not at all when the log has to be copied first" {
+  with_singles(2, () => {
+    write_file(mark, "")
+    check_crashes("game ball 4")
+  })
+}
+
 test "whatever fails during a run of commands, none that was acknowledged is lost" {
   commands = ["ball 10", "amend 2 101 --wide", "ball 1000"]
   added_runs = [10, 100, 1000]
@@ -289,4 +297,12 @@ table Concurrent | arguments: Str {
 test "two commands at once act as if one ran after the other" {
   (first, second) = (each(Concurrent.all), each(Concurrent.all))
   with_singles(5, () => check_concurrent(first.arguments, second.arguments, reads: ["game score"]))
+}
+
+test "two commands at once still take turns when the log has to be copied first" {
+  second = each(Concurrent.wide, Concurrent.score)
+  with_singles(2, () => {
+    write_file(mark, "")
+    check_concurrent(Concurrent.four.arguments, second.arguments, reads: ["game balls"])
+  })
 }

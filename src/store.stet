@@ -1,6 +1,6 @@
 // The storage engine. An innings is a folder, which holds the log of its balls and a checkpoint for
 // each over. The log is the only truth, and the checkpoints can always be made again from it. The
-// lock on the log covers both files.
+// lock on the log covers the whole folder.
 import io
 import ./checkpoint_file
 import ./innings { Checkpoint, Entry, Innings, agrees_with, balls_in, is_in_order }
@@ -22,6 +22,10 @@ pub data WrongCheckpoint { over: Size }
 
 fn log_path(folder: Path) -> Path { "{folder}/balls.log" }
 fn checkpoints_path(folder: Path) -> Path { "{folder}/checkpoints" }
+
+// This empty file is there from before an entry is added until it's synced. The mark itself needs
+// no sync, since after a power cut the log reads just as it is on the disk.
+fn mark_path(folder: Path) -> Path { "{folder}/balls.log.unsynced" }
 
 // For claims: the bytes of the two files, and the entries that the log's bytes stand for. A missing
 // file of checkpoints is like an empty one.
@@ -78,15 +82,22 @@ fn open_to_read(folder: Path) -> io.File {
 
   claim if fails Refusal(_) { io.open failed io.Error { reason: :missing, .. } }
 
-  log = io.open(log_path(folder)) catch io.Error { reason: :missing, .. } {
-    fail Refusal.not_started
-  }
+  loop {
+    log = io.open(log_path(folder)) catch io.Error { reason: :missing, .. } {
+      fail Refusal.not_started
+    }
 
-  log.lock(shared: true)
-  log
+    // During the wait, a writer may put a copy in the log's place.
+    log.lock(shared: true)
+    if io.stat(log_path(folder)) is some(named) and named.is_same_file(log.stat()) { return log }
+  }
 }
 
 // Everyone else waits until the result is dropped.
+//
+// If the last writer left its mark, a sync may have failed. The entry would still read back, but no
+// later sync would save it, and a power cut would make it a hole below the next. So the log is
+// first replaced with a copy, all of which is on the disk.
 fn open_to_write(folder: Path) -> io.Appender {
   claim if succeeds {
     result.file.name == log_path(folder).display() and result.added.is_empty()
@@ -94,8 +105,33 @@ fn open_to_write(folder: Path) -> io.Appender {
 
   claim if fails Refusal(_) { io.exists returned false }
 
-  if not io.exists(log_path(folder)) { fail Refusal.not_started }
-  io.open_appender(log_path(folder))
+  // It makes a copy unless the mark is gone, and the copy has just what it read under the lock.
+  claim if succeeds {
+    io.save returned _ or (last io.exists(path) returned false and path == mark_path(folder))
+  }
+
+  claim never uses files except [files.read, io.open_appender, io.save]
+  claim before io.save(path, saved, durable) {
+    path == log_path(folder)
+      and durable
+      and io.open_appender(path) returned _
+      and after io.open_appender(_, _, _, _) returned _ {
+        last io.read(from, _) returned found and from == path and found == saved
+      }
+  }
+
+  var copied: List<u8>? = none
+  loop {
+    if not io.exists(log_path(folder)) { fail Refusal.not_started }
+    log = io.open_appender(log_path(folder))
+    if not io.exists(mark_path(folder)) { return log }
+
+    // The copy has a lock of its own, which another writer may get first.
+    contents = io.read(log_path(folder))
+    if copied == some(contents) { return log }
+    io.save(log_path(folder), contents)
+    copied = contents
+  }
 }
 
 // Rebuilds the innings from the last checkpoint that can be trusted, or else from the whole log. If
@@ -274,10 +310,17 @@ pub fn record(folder: Path, ball: Ball, amended: Int? = none) -> Saved {
   claim before checkpoint_file.replace_after(_, _, _, _) { log_file.append returned _ }
   claim never uses files except [
     files.read,
-    io.open_appender,
+    open_to_write,
+    io.open_to_write,
     log_file.append,
+    io.remove,
     checkpoint_file.replace_after,
   ]
+
+  // The mark is there whenever the log may have an entry that isn't on the disk.
+  claim before io.open_to_write(path, _, _) { path == mark_path(folder) }
+  claim before log_file.append(_, _, _) { io.open_to_write returned _ }
+  claim before io.remove(path, _) { path == mark_path(folder) and log_file.append returned _ }
 
   // Nothing is read afterward, so `files` below is what the folder held before the entry was added.
   claim after log_file.append(_, _, _) returned _ { log_file.has_read_nothing() }
@@ -337,9 +380,11 @@ pub fn record(folder: Path, ball: Ball, amended: Int? = none) -> Saved {
 
   entry = Entry { number: amended else (current.ball_count() + 1), ball }
   current.apply(entry)
+  _ = io.open_to_write(mark_path(folder), durable: false)
   new_end = log_file.append(edit log, end, entry)
 
   // The ball is now saved. A failure from here on would have the scorer enter it twice.
+  io.remove(mark_path(folder), durable: false) catch _ {}  // If it stays, it only costs a copy.
   var saved = Saved { number: entry.number, totals: current.totals() }
   path = checkpoints_path(folder)
   checkpoint_file.replace_after(

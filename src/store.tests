@@ -182,6 +182,37 @@ test "a writer waits for a reader, and another reader doesn't" {
   expect saved.number == 3
 }
 
+test "a reader that waited while the log was copied reads the copy" {
+  start_with_singles(2)
+  (totals, _) = tasks.all(
+    () => {
+      _ = tasks.sleep(1s)
+      score(game)
+    },
+    () => {
+      original = open_to_write(game)
+      _ = tasks.sleep(2s)
+      io.save(log_path(game), original.file.read_all())
+      _ = record(game, single)
+    },
+  )
+
+  expect totals.balls == 3
+}
+
+test "the log is copied only after a command that didn't finish saving" {
+  start_with_singles(2)
+  has_failed = each(false, true)
+  if has_failed {
+    Fs.failing_syncs = 1
+    expect record(game, single) fails io.Error { .. }
+  }
+
+  before = io.open(log_path(game))
+  expect record(game, single).number == 3 and not io.exists(mark_path(game))
+  expect io.open(log_path(game)).stat().is_same_file(before.stat()) == not has_failed
+}
+
 // Writes the log directly, which is quicker than recording this many balls.
 fn start_with_log_of_singles(count: Int) {
   start(game)
@@ -196,7 +227,7 @@ fn start_with_log_of_singles(count: Int) {
 
 type Mishap = kill | one_error | two_errors
 
-const most_changes = 14
+const most_changes = 17
 
 // Tries to record the ball, with the mishap after that many changes to the disk. Returns whether
 // the ball was acknowledged.

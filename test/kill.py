@@ -59,8 +59,14 @@ def test_kills():
 
 def test_scorers_at_once():
     run("shared", "start")
+
+    def bowl(index):
+        if index % 4 == 0:  # As after a killed command, the log is then replaced with a copy.
+            open("shared/balls.log.unsynced", "a").close()
+        return run("shared", "ball", "1")
+
     with ThreadPoolExecutor(8) as pool:
-        replies = list(pool.map(lambda _: run("shared", "ball", "1"), range(80)))
+        replies = list(pool.map(bowl, range(80)))
 
     expected = [f"saved ball {n}: " + score_of([(1, [])] * n) for n in range(1, 81)]
     assert sorted(replies) == sorted(expected), replies
