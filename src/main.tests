@@ -85,6 +85,16 @@ test "an innings has to be started, and only once" {
   })
 }
 
+test "an innings isn't started where it would overwrite someone's file" {
+  scenarios.run(main, autostart: false, () => {
+    write_file(checkpoints, "drinks at 15 overs")
+    expect run_command("game start")
+      == failure(1, "that folder has something called checkpoints, and an innings needs the name")
+    expect run_command("game ball 1") == failure(1, "no innings has been started there")
+    expect contents(checkpoints) == "drinks at 15 overs".bytes
+  })
+}
+
 test "a ball that makes no sense is refused" {
   with_singles(0, () => {
     for ball in ["", "-1", "four", "65536", "0 --wide", "0 --no-ball", "1 --wide --no-ball"] {
