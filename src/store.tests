@@ -134,6 +134,28 @@ test "a restored log doesn't use the checkpoints made after it, however far it t
   expect_up_to_date(record(game, single), balls + [single])
 }
 
+test "an innings that can be started works, and harms nothing that was in its folder" {
+  // This finds the names that an innings uses, even after a failure.
+  start_with_singles(7)
+  Fs.failing_syncs = 1
+  expect record(game, single) fails io.Error { .. }
+  name = each(io.list_names(game) + ["notes"])
+
+  io.make_folders("home")
+  if each(false, true) { io.make_folders("home/{name}") }
+  own: Path = if io.exists("home/{name}") { "home/{name}/inside" } else { "home/{name}" }
+  io.save(own, "mine")
+
+  var is_started = true
+  start("home") catch Refusal(_) { is_started = false }
+  expect is_started or name != "notes"
+  if is_started {
+    for _ in 0..7 { expect record("home", single).checkpoint_error is none }
+  }
+
+  expect io.read(own) == "mine".bytes
+}
+
 // Holds the writer's lock for a while with a ball in the log, and then takes the ball back, as a
 // command does whose sync is slow and fails.
 fn write_and_take_back() {
