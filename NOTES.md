@@ -17,6 +17,7 @@
 - One ball can have from 0 to 65,535 runs, which is what an entry has room for.
 - A batter can be out on any kind of ball.
 - Only `start` creates an innings, and it refuses a folder that has one. So a mistyped name can't begin a second score.
+- `start` also refuses a folder that has something called `checkpoints` or `balls.log.unsynced`, even if it's left from an innings whose log was deleted. Other files there are left alone.
 - Commands on the same innings wait their turn.
 - A bad last entry is taken to be half-written, and the next ball or amendment replaces it. Later damage to that one entry looks the same, and isn't reported.
 - Any other bad entry is damage. A command that reads it exits with 4 and changes nothing. Only `check` and `balls` always read the whole log.

@@ -120,6 +120,8 @@ fn main() -> u8 {
     return match e {
       store.Refusal(:not_started) => report(:refused, "no innings has been started there")
       store.Refusal(:already_started) => report(:refused, "there's already an innings there")
+      store.Refusal(:name_taken(name)) =>
+        report(:refused, "that folder has something called {name}, and an innings needs the name")
       store.Refusal(:not_bowled(number)) => report(:refused, "there's no ball {number} to amend")
       store.WrongCheckpoint(wrong) =>
         report(:damaged, "the checkpoint after over {wrong.over} doesn't agree with the log")

@@ -8,7 +8,7 @@ import ./log_file
 import ./records { StoredCheckpoint }
 import ./scoring { Ball, Totals, is_score_of }
 
-pub type Refusal = not_started | already_started | not_bowled(number: Int)
+pub type Refusal = not_started | already_started | name_taken(name: Text) | not_bowled(number: Int)
 
 // What the scorer is told once a ball is safe on disk. If the checkpoints couldn't be brought up to
 // date, the next ball or amendment tries again.
@@ -20,12 +20,15 @@ pub data Report { totals: Totals, amendments: Size, checkpoint: Totals }
 // A checkpoint that passed for good doesn't lead to the totals of a full replay.
 pub data WrongCheckpoint { over: Size }
 
+const checkpoints_name = "checkpoints"
+const mark_name = "balls.log.unsynced"
+
 fn log_path(folder: Path) -> Path { "{folder}/balls.log" }
-fn checkpoints_path(folder: Path) -> Path { "{folder}/checkpoints" }
+fn checkpoints_path(folder: Path) -> Path { "{folder}/{checkpoints_name}" }
 
 // This empty file is there from before an entry is added until it's synced. The mark itself needs
 // no sync, since after a power cut the log reads just as it is on the disk.
-fn mark_path(folder: Path) -> Path { "{folder}/balls.log.unsynced" }
+fn mark_path(folder: Path) -> Path { "{folder}/{mark_name}" }
 
 // For claims: the bytes of the two files, and the entries that the log's bytes stand for. A missing
 // file of checkpoints is like an empty one.
@@ -62,12 +65,20 @@ spec fn is_last_and_usable(stored: StoredCheckpoint, files: Files, amended: Int?
 
 pub fn start(folder: Path) {
   // It makes an empty log, and can't replace one that's there.
-  claim never uses files except [io.make_folders, io.save_new]
+  claim never uses files except [files.read, io.make_folders, io.save_new]
   claim succeeds == any io.save_new(path, contents, _) returned _ {
     path == log_path(folder) and contents.is_empty()
   }
 
   io.make_folders(folder)
+
+  // Without a log, these aren't an innings' own files, and the first ball would destroy them.
+  for name in [checkpoints_name, mark_name] {
+    if io.exists("{folder}/{name}") and not io.exists(log_path(folder)) {
+      fail Refusal.name_taken(name)
+    }
+  }
+
   io.save_new(log_path(folder), []) catch io.Error { reason: :exists, .. } {
     fail Refusal.already_started
   }
