@@ -1,3 +1,4 @@
+import file_details
 import system { FakeDisk }
 import tasks
 import ./records { checkpoint_bytes, entry_bytes }
@@ -154,6 +155,14 @@ test "an innings that can be started works, and harms nothing that was in its fo
   }
 
   expect io.read(own) == "mine".bytes
+}
+
+test "a ball doesn't begin a second score if the log is a link to a file that's gone" {
+  io.make_folders(game)
+  file_details.make_symlink("monday.log", log_path(game))
+  expect score(game) fails Refusal.not_started
+  expect record(game, single) fails Refusal.not_started
+  expect io.list_names(game) == ["balls.log"]
 }
 
 // Holds the writer's lock for a while with a ball in the log, and then takes the ball back, as a
