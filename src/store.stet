@@ -114,7 +114,7 @@ fn open_to_write(folder: Path) -> io.Appender {
     result.file.name == log_path(folder).display() and result.added.is_empty()
   }
 
-  claim if fails Refusal(_) { io.exists returned false }
+  claim if fails Refusal(_) { io.stat returned none }
 
   // It makes a copy unless the mark is gone, and the copy has just what it read under the lock.
   claim if succeeds {
@@ -133,7 +133,7 @@ fn open_to_write(folder: Path) -> io.Appender {
 
   var copied: List<u8>? = none
   loop {
-    if not io.exists(log_path(folder)) { fail Refusal.not_started }
+    if io.stat(log_path(folder)) is none { fail Refusal.not_started }
     log = io.open_appender(log_path(folder))
     if not io.exists(mark_path(folder)) { return log }
 
