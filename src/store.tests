@@ -69,6 +69,19 @@ test "after a crash that follows an amendment, the last checkpoint before its ba
   expect score(game) == Totals { balls: 21, legal_balls: 20, runs: 25, wickets: 0 }
 }
 
+// Counts the reads that `score` makes of more than one record.
+fn long_reads_to_score() -> Int {
+  before = Disk.read_at.calls.size
+  _ = score(game)
+  Disk.read_at.calls[before..].count(call => call.result is :ok(size) and size > checkpoint_bytes)
+}
+
+test "reopening doesn't read the log again for each stale checkpoint" {
+  start_with_singles(60)
+  for over in reverse 1..=10 { record_and_crash(wide, amended: over * 6) }
+  expect long_reads_to_score() == 2
+}
+
 test "a damaged checkpoint is passed over, and then rebuilt" {
   start_with_singles(13)
   before = saved_checkpoints()
