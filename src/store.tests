@@ -82,6 +82,14 @@ test "reopening doesn't read the log again for each stale checkpoint" {
   expect long_reads_to_score() == 2
 }
 
+test "whatever the order of amendments, reopening finds its checkpoint in two reads of the log" {
+  start_with_singles(25)
+  numbers = List.filled_by(3, _ => each(1, 12, 13, 24, 25))
+  for number in numbers { record_and_crash(wide, amended: number) }
+  expect long_reads_to_score() <= 2
+  expect numbers.min() is some(earliest) and reopen().base.balls == (earliest - 1) / 6 * 6
+}
+
 test "a damaged checkpoint is passed over, and then rebuilt" {
   start_with_singles(13)
   before = saved_checkpoints()
