@@ -18,7 +18,8 @@ pub data Checkpoint {
 
 pub data NoSuchBall { number: Size }
 
-// A ball that the checkpoint includes was amended after the checkpoint was made.
+// A ball that the checkpoint includes was amended after the checkpoint was made. `number` is the
+// earliest such ball.
 pub data Stale { number: Size }
 
 // `replay_from` is kept in case an over turns out to end with this ball.
@@ -131,7 +132,11 @@ pub fn resume(checkpoint: Checkpoint, entries: [Entry]) -> Innings {
     }
 
     if 1 <= entry.number <= checkpoint.totals.balls {
-      if innings.log_size >= checkpoint.log_size { fail Stale { number: entry.number } }
+      if innings.log_size >= checkpoint.log_size {
+        earliest = entries[at..].min_by(later => later.number) else panic("it has this entry")
+        fail Stale { number: earliest.number }
+      }
+
       innings.log_size += 1
     } else {
       innings.apply(entry)
