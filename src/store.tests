@@ -350,8 +350,12 @@ fn expect_up_to_date(saved: Saved, balls: [Ball]) {
   expect saved.totals == totals and saved.checkpoint_error is none
 
   overs = totals.legal_balls / 6
-  var included = 0
-  while model_totals(balls[..included]).legal_balls < overs * 6 { included += 1 }
+  var included = 0, legal_balls = 0
+  while legal_balls < overs * 6 {
+    if balls[included].kind is not :wide | :no_ball { legal_balls += 1 }
+    included += 1
+  }
+
   expect reopen().base == model_totals(balls[..included])
   expect saved_checkpoints().size == overs * checkpoint_bytes
 }
