@@ -4,6 +4,12 @@
 - **Does a wide or a no-ball add its penalty run by itself?** Here it doesn't. The scorer gives all the runs that the delivery added, since the penalty differs between competitions. The spec says that these deliveries add runs, so one with 0 runs is refused.
 - **Does an innings end?** The spec gives no end, so balls are accepted after the tenth wicket and after any number of overs.
 - **Can an amendment remove a ball, or insert one that was missed?** Here it can't. It replaces the runs, the kind and the wicket of one ball, and no ball's number ever changes.
+- **Should a log that has lost its end be reported?** Here it isn't. If the log is cut short or its last entry is damaged, acknowledged balls vanish, `check` says `ok`, and the next ball reuses a number. Where a checkpoint was made from the lost entries, the program could warn or refuse, but it would then do so for a restored backup too.
+- **Should `score` show a ball that was never acknowledged?** Here it does, if a killed command wrote all of it, and a power cut can then still take it away. Readers could sync it first, or say that it's unconfirmed.
+- **Should scoring go on over damage that's before the last checkpoint?** Here it does, with no warning, and only the checkpoints then hold the score. No command repairs a log. Checking all of it for each ball would undo what checkpoints are for.
+- **Should checkpoints that can't be read stop the scoring?** Here they do, with exit code 3, until the file is deleted. The program could warn and replay the whole log.
+- **Should a ball give up waiting, or go ahead of readers?** Here it waits without limit, and `check`s that keep overlapping can keep it out.
+- **May the log be moved while a command is running?** Here it mustn't be. A `ball` that's waiting for its turn would begin a new log, and say `saved ball 1`.
 
 ## Rules that must always hold
 1. Once I'm told that a ball or an amendment is saved, it's never lost, whenever the program is killed.
