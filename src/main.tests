@@ -173,6 +173,56 @@ test "an entry that has a good checksum but makes no sense is damage, even if it
   })
 }
 
+fn lost_end(entries: Int, checkpointed: Int) -> Text {
+  "scorer: the log has lost its end: it has {entries} entries, "
+    + "but a checkpoint was made from {checkpointed}\n"
+}
+
+fn cut_log(size: Int) { write_file(log, contents(log)[..size]) }
+
+// The over that the ticket's cases begin with.
+fn with_one_over(scene: fn()) {
+  with_singles(0, () => {
+    for ball in ["67 --out", "66", "2", "64 --out", "66 --out", "109"] { _ = scorer("ball {ball}") }
+    scene()
+  })
+}
+
+test "a log that's cut short is reported, until a ball replaces its checkpoints" {
+  with_one_over(() => {
+    cut_log(4 * 16)
+    stderr = lost_end(4, 6)
+    expect run_command("game check") == CommandResult { exit_code: 4, stderr }
+    expect run_command("game score")
+      == CommandResult { stdout: "199/2 in 0.4 overs (4 balls)\n", stderr }
+    expect scorer("balls").ends_with("ball 4 (0.4): 64 runs, out\n")
+    expect run_command("game amend 5 1") == failure(1, "there's no ball 5 to amend")
+    expect run_command("game ball 2")
+      == CommandResult { stdout: "saved ball 5: 201/2 in 0.5 overs (5 balls)\n", stderr }
+    expect scorer("check") == """
+      ok: 201/2 in 0.5 overs (5 balls), with 0 amendments
+      reopening replays 5 balls from the start
+
+      """
+  })
+}
+
+test "a bad last entry is reported just if a checkpoint was made from it" {
+  with_one_over(() => {
+    var bytes = contents(log)
+    write_file(log, concat([bytes, [7, 0, 0, 0, 0, 0, 0, 0, 4]]))
+    expect scorer("check") == """
+      ok: 374/3 in 1.0 overs (6 balls), with 0 amendments
+      reopening replays 0 balls from the checkpoint after over 1
+
+      """
+
+    bytes[5 * 16 + 8] = 108
+    write_file(log, bytes)
+    expect run_command("game check") == CommandResult { exit_code: 4, stderr: lost_end(5, 6) }
+  })
+}
+
 test "checkpoints that can't be read are a file error for each command that needs them" {
   with_singles(7, () => {
     before = contents(log)
