@@ -18,6 +18,13 @@ pub spec fn has_checkpoint(contents: [u8], over: Int, stored: StoredCheckpoint) 
   has_record_at(contents, over - 1, stored) and stored.checkpoint.totals.legal_balls / 6 == over
 }
 
+// Whether the file has this checkpoint after `index` other records, and no intact one after it.
+pub spec fn is_last_intact(contents: [u8], index: Int, stored: StoredCheckpoint) -> Bool {
+  has_record_at(contents, index, stored) and every later: Size, other: StoredCheckpoint {
+    if later > index { not has_record_at(contents, later, other) }
+  }
+}
+
 // Whether the checkpoint's checksum says that it was made from the first `size` entries or fewer.
 pub spec fn matches_log(stored: StoredCheckpoint, log_contents: [u8], size: Int) -> Bool {
   stored.checkpoint.replay_from <= stored.checkpoint.log_size <= size

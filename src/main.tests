@@ -223,6 +223,48 @@ test "a bad last entry is reported just if a checkpoint was made from it" {
   })
 }
 
+// Runs the command on a folder that has just these bytes.
+fn run_on(log_bytes: [u8], checkpoint_bytes: [u8], command: Str) -> CommandResult {
+  write_file(log, log_bytes)
+  write_file(checkpoints, checkpoint_bytes)
+  run_command("game {command}")
+}
+
+test "whatever the log has lost, it's reported just when the last intact checkpoint shows it" {
+  // The 15th entry, and the number of entries that each over's checkpoint is then made from.
+  (fifteenth, first, second) = each(("ball 1", 6, 12), ("amend 1 4", 15, 15), ("amend 8 4", 6, 15))
+  with_singles(14, () => {
+    _ = scorer(fifteenth)
+    (whole, both) = (contents(log), contents(checkpoints))
+    (left, checkpointed) = each<(List<u8>, Int)>(
+      (both, second),
+      (concat([both[56..]]), second),
+      (concat([both[..111]]), first),
+      (concat([both[..56], List.filled(56, u8(0))]), first),
+    )
+
+    for entries in [1, 5, 6, 11, 12, 14, 15] {
+      for bad_bytes in [0, 9, 16] {
+        cut = concat([whole[..entries * 16], List.filled(bad_bytes, u8(0))])
+        stderr = if entries < checkpointed { lost_end(entries, checkpointed) } else { "" }
+        checked = run_on(cut, left, "check")
+        if entries < checkpointed {
+          expect checked == CommandResult { exit_code: 4, stderr }
+        } else {
+          expect checked.exit_code == 0 and checked.stderr == ""
+        }
+
+        expect run_on(cut, left, "balls") == run_on(cut, [], "balls")
+        for command in ["score", "ball 4", "amend 1 2"] {
+          stdout = run_on(cut, [], command).stdout
+          expect run_on(cut, left, command) == CommandResult { stdout, stderr }
+          if command != "score" { expect scorer("check").starts_with("ok: ") }
+        }
+      }
+    }
+  })
+}
+
 test "checkpoints that can't be read are a file error for each command that needs them" {
   with_singles(7, () => {
     before = contents(log)

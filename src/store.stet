@@ -274,6 +274,16 @@ pub fn check(folder: Path) -> Report {
     }
   }
 
+  // It never passes a log that has fewer entries than the last intact checkpoint was made from.
+  claim every files: Files, index: Size, last: StoredCheckpoint {
+    if succeeds
+        and folder_holds(folder, files)
+        and io.open never failed
+        and checkpoint_file.is_last_intact(files.checkpoint_bytes, index, last) {
+      last.checkpoint.log_size <= files.log.size
+    }
+  }
+
   log = open_to_read(folder)
   end = log_file.find_end(log)
   totals = replay_all(log, end).totals()
