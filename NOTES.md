@@ -1,7 +1,6 @@
 # Notes
 
 ## Open questions about the spec
-- **Should a log that has lost its end be reported?** Here it isn't. If the log is cut short or its last entry is damaged, acknowledged balls vanish, `check` says `ok`, and the next ball reuses a number. Where a checkpoint was made from the lost entries, the program could warn or refuse, but it would then do so for a restored backup too.
 - **Should checkpoints that can't be read stop the scoring?** Here they do, with exit code 3, until the file is deleted. The program could warn and replay the whole log.
 - **May the log be moved while a command is running?** Here it mustn't be. A `ball` that's waiting for its turn would begin a new log, and say `saved ball 1`.
 
@@ -12,6 +11,8 @@
 4. A checkpoint is never used once a ball in it has been amended, even if the crash came right after the amendment was saved.
 5. An over is six legal balls. Wides and no-balls add their runs and wickets, but don't count toward the six.
 6. Each finished over gets a checkpoint, and reopening replays only the balls since the last one.
+7. If a checkpoint shows that saved balls are gone, `check` never says "ok", and no score is shown without the report.
+8. A kill, a power cut or a half-written ball never brings that report.
 
 ## Other rules
 - The runs given include the penalty, so a wide or a no-ball adds none by itself, and one with 0 runs is refused.
@@ -23,10 +24,12 @@
 - Only `start` creates an innings, and it refuses a folder that has one. So a mistyped name can't begin a second score.
 - `start` also refuses a folder that has something called `checkpoints` or `balls.log.unsynced`, even if it's left from an innings whose log was deleted. Other files there are left alone.
 - Commands on the same innings wait their turn without limit, so `check`s that keep overlapping can keep a ball out.
-- A bad last entry is taken to be half-written, and the next ball or amendment replaces it. Later damage to that one entry looks the same, and isn't reported.
+- A bad last entry is taken to be half-written, and the next ball or amendment replaces it. Later damage to that one entry looks the same, and is reported only if a checkpoint was made from it.
 - Any other bad entry is damage. A command that reads it exits with 4 and changes nothing. Only `check` and `balls` always read the whole log.
 - Scoring goes on, with no warning, over damage that's before the last checkpoint. `check` reports it, and no command repairs a log.
 - `ball` and `amend` have to be able to make files in the folder. After one that was killed or failed, the next needs room for a copy of the log, and a hard link to the old log no longer follows it.
 - If the checkpoints can't be written, the ball is still saved, and the command warns and exits with 0. After that or a crash, reopening replays from an earlier checkpoint until the next ball or amendment.
 - If the checkpoints' file exists but can't be read, a command that needs it exits with 3.
-- The log is the truth. If an older copy of it is restored, the checkpoints that came after that copy are ignored.
+- The log is the truth. If an older copy of it is restored, the checkpoints that came after that copy aren't used for the score, but do bring the report of a lost end.
+- For that report, a checkpoint is intact if its own checksum is right, even if it's stale, out of place or from another innings. The line's words are fixed, so it can say "1 entries".
+- A `score`, `ball` or `amend` that fails or is refused gives only its own error. `check` reports a lost end ahead of damage further back in the log.

@@ -64,8 +64,20 @@ pub fn overs(file: io.File) -> Size {
   file.size() / checkpoint_bytes
 }
 
-// Returns the checkpoint at the end of this over, counting from 1, or none if its record is torn or
-// damaged.
+// Returns the record in this over's place, counting from 1, or none if it's torn or damaged.
+fn read_record(file: io.File, over: Size) -> StoredCheckpoint? {
+  claim every contents: List<u8>, stored: StoredCheckpoint {
+    if succeeds and io.holds(file.name, contents) {
+      (result == some(stored)) == has_record_at(contents, over - 1, stored)
+    }
+  }
+
+  record = try file.read_exact((over - 1) * checkpoint_bytes, checkpoint_bytes)
+  records.decode_checkpoint(try records.unseal(record, 0))
+}
+
+// Returns the checkpoint at the end of this over, or none if its record is torn, damaged or another
+// over's.
 pub fn read(file: io.File, over: Size) -> StoredCheckpoint? {
   claim never uses files except [files.read]
   claim every contents: List<u8>, stored: StoredCheckpoint {
@@ -74,9 +86,30 @@ pub fn read(file: io.File, over: Size) -> StoredCheckpoint? {
     }
   }
 
-  record = try file.read_exact((over - 1) * checkpoint_bytes, checkpoint_bytes)
-  stored = try records.decode_checkpoint(try records.unseal(record, 0))
+  stored = try read_record(file, over)
   if stored.checkpoint.totals.overs() == over { stored } else { none }
+}
+
+// Returns the last checkpoint that's intact, even if it's stale or out of place.
+pub fn last_intact(file: io.File) -> StoredCheckpoint? {
+  claim never uses files except [files.read]
+  claim every contents: List<u8>, stored: StoredCheckpoint {
+    if succeeds and io.holds(file.name, contents) {
+      (result == some(stored)) == any index: Size { is_last_intact(contents, index, stored) }
+    }
+  }
+
+  for over in reverse 1..=overs(file) {
+    invariant every contents: List<u8>, later: Size, other: StoredCheckpoint {
+      if io.holds(file.name, contents) and later >= over {
+        not has_record_at(contents, later, other)
+      }
+    }
+
+    if read_record(file, over) is some(stored) { return stored }
+  }
+
+  none
 }
 
 // Whether the log begins with the entries that the checkpoint was made from. It may not if one of

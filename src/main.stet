@@ -46,7 +46,21 @@ fn Delivery.ball(self) -> Ball {
   Ball { runs: @runs, kind, is_out: @out }
 }
 
+fn describe_loss(lost: store.LostEnd) -> Text {
+  "the log has lost its end: it has {lost.entries} entries, "
+    + "but a checkpoint was made from {lost.checkpointed}"
+}
+
+fn warn(warnings: store.Warnings) {
+  claim if warnings.lost_end is some(lost) { describe_loss(lost) called and Log.line called }
+
+  if warnings.lost_end is some(lost) {
+    Log.line("scorer: {system.unquoted_line(describe_loss(lost))}")
+  }
+}
+
 fn acknowledge(verb: Str, saved: store.Saved) -> Text {
+  warn(saved.warnings)
   if saved.checkpoint_error is some(e) {
     Log.line("scorer: the ball is saved, but the checkpoints couldn't be updated: {e}")
   }
@@ -81,8 +95,12 @@ fn run(folder: Path, command: Command) -> Text {
   claim if command is :ball(_) | :amend(_, _) { succeeds == (store.record returned _) }
   claim before store.start(at) { at == folder and command is :start }
   claim if succeeds and command is :score {
-    any store.score(at) returned totals { at == folder and result == "{totals.summary()}\n" }
+    any store.score(at) returned score { at == folder and result == "{score.totals.summary()}\n" }
   }
+
+  // No score is shown without its warnings.
+  claim after store.score(_) returned score { warn(score.warnings) called }
+  claim after store.record(_, _, _) returned saved { warn(saved.warnings) called }
 
   match command {
     :start => {
@@ -92,7 +110,11 @@ fn run(folder: Path, command: Command) -> Text {
     :ball(delivery) => acknowledge("saved", store.record(folder, delivery.ball()))
     :amend(number, delivery) =>
       acknowledge("amended", store.record(folder, delivery.ball(), amended: number))
-    :score => "{store.score(folder).summary()}\n"
+    :score => {
+      score = store.score(folder)
+      warn(score.warnings)
+      "{score.totals.summary()}\n"
+    }
     :balls => scoring.scorecard(store.list_balls(folder))
     :check => describe(store.check(folder))
   }
@@ -123,6 +145,7 @@ fn main() -> u8 {
       store.Refusal(:name_taken(name)) =>
         report(:refused, "that folder has something called {name}, and an innings needs the name")
       store.Refusal(:not_bowled(number)) => report(:refused, "there's no ball {number} to amend")
+      store.LostEnd(lost) => report(:damaged, describe_loss(lost))
       store.WrongCheckpoint(wrong) =>
         report(:damaged, "the checkpoint after over {wrong.over} doesn't agree with the log")
       innings.NoSuchBall(missing) => report(:damaged, "the log skips to ball {missing.number}")

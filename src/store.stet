@@ -10,9 +10,23 @@ import ./scoring { Ball, Totals, is_score_of }
 
 pub type Refusal = not_started | already_started | name_taken(name: Text) | not_bowled(number: Int)
 
+// The log has `entries`, but the last intact checkpoint was made from `checkpointed`, which is
+// more. No checkpoint is written until its entries are on the disk, so a crash can't do this.
+pub data LostEnd { entries: Size, checkpointed: Size }
+
+// What reopening found wrong, though it didn't stop the command.
+pub data Warnings { lost_end: LostEnd? = none }
+
+pub data Score { totals: Totals, warnings: Warnings }
+
 // What the scorer is told once a ball is safe on disk. If the checkpoints couldn't be brought up to
 // date, the next ball or amendment tries again.
-pub data Saved { number: Size, totals: Totals, checkpoint_error: io.Error? = none }
+pub data Saved {
+  number: Size,
+  totals: Totals,
+  warnings: Warnings,
+  checkpoint_error: io.Error? = none,
+}
 
 // `checkpoint` has the totals that reopening starts from.
 pub data Report { totals: Totals, amendments: Size, checkpoint: Totals }
@@ -61,6 +75,27 @@ spec fn is_usable(stored: StoredCheckpoint, over: Int, files: Files) -> Bool {
 spec fn is_last_and_usable(stored: StoredCheckpoint, files: Files, amended: Int?) -> Bool {
   is_usable(stored, files.checkpoint_count(), files)
     and if amended is some(number) { number > stored.checkpoint.totals.balls }
+}
+
+// Whether the last intact checkpoint shows this loss.
+spec fn shows_loss(files: Files, lost: LostEnd) -> Bool {
+  lost.entries == files.log.size
+    and lost.entries < lost.checkpointed
+    and any index: Size, last: StoredCheckpoint {
+      checkpoint_file.is_last_intact(files.checkpoint_bytes, index, last)
+        and last.checkpoint.log_size == lost.checkpointed
+    }
+}
+
+// Whether `found` is the loss that the files show. It can only be missed if the checkpoints
+// couldn't be opened, as when there are none.
+spec fn is_loss_in(found: LostEnd?, files: Files) -> Bool {
+  (if found is some(lost) { shows_loss(files, lost) })
+    and if io.open never failed {
+      every lost: LostEnd {
+        if shows_loss(files, lost) { found == some(lost) }
+      }
+    }
 }
 
 pub fn start(folder: Path) {
@@ -143,6 +178,26 @@ fn open_to_write(folder: Path) -> io.Appender {
     io.save(log_path(folder), contents)
     copied = contents
   }
+}
+
+fn find_lost_end(folder: Path, end: log_file.End) -> LostEnd? {
+  claim never uses files except [files.read]
+  claim every files: Files {
+    if succeeds and holds_up_to(folder, files, end) { is_loss_in(result, files) }
+  }
+
+  // Whatever a crash leaves of this log's own checkpoints, they show no loss.
+  claim every files: Files {
+    if succeeds
+        and holds_up_to(folder, files, end)
+        and checkpoint_file.is_made_from(files.checkpoint_bytes, files.log) {
+      result is none
+    }
+  }
+
+  file = io.open(checkpoints_path(folder)) catch io.Error { reason: :missing, .. } { return none }
+  checkpointed = (try checkpoint_file.last_intact(file)).checkpoint.log_size
+  if checkpointed > end.size { LostEnd { entries: end.size, checkpointed } } else { none }
 }
 
 // Rebuilds the innings from the last checkpoint that can be trusted, or else from the whole log. If
@@ -230,14 +285,15 @@ fn replay_all(log: io.File, end: log_file.End) -> Innings {
   innings.replay(log_file.read(log, 0, end))
 }
 
-pub fn score(folder: Path) -> Totals {
+pub fn score(folder: Path) -> Score {
   claim never uses files except [files.read, io.File.lock]
 
   // The score is that of a full replay, and nothing that a crash leaves is taken for damage.
   claim every files: Files {
     if folder_holds(folder, files) {
       if succeeds {
-        is_score_of(result, balls_in(files.log))
+        is_score_of(result.totals, balls_in(files.log))
+          and is_loss_in(result.warnings.lost_end, files)
       } else {
         fails io.Error or open_to_read failed _
       }
@@ -245,7 +301,9 @@ pub fn score(folder: Path) -> Totals {
   }
 
   log = open_to_read(folder)
-  recover(folder, log, log_file.find_end(log)).totals()
+  end = log_file.find_end(log)
+  warnings = Warnings { lost_end: find_lost_end(folder, end) }
+  Score { totals: recover(folder, log, end).totals(), warnings }
 }
 
 pub fn list_balls(folder: Path) -> List<Ball> {
@@ -269,7 +327,7 @@ pub fn check(folder: Path) -> Report {
         is_score_of(result.totals, balls_in(files.log))
           and result.amendments == files.log.size - balls_in(files.log).size
       } else {
-        fails io.Error or open_to_read failed _
+        fails io.Error or open_to_read failed _ or (fails LostEnd(lost) and shows_loss(files, lost))
       }
     }
   }
@@ -286,6 +344,8 @@ pub fn check(folder: Path) -> Report {
 
   log = open_to_read(folder)
   end = log_file.find_end(log)
+  if find_lost_end(folder, end) is some(lost) { fail lost }
+
   totals = replay_all(log, end).totals()
   recovered = recover(folder, log, end)
   if recovered.totals() != totals { fail WrongCheckpoint { over: recovered.base.overs() } }
@@ -364,6 +424,10 @@ pub fn record(folder: Path, ball: Ball, amended: Int? = none) -> Saved {
     }
   }
 
+  claim every files: Files {
+    if succeeds and folder_holds(folder, files) { is_loss_in(result.warnings.lost_end, files) }
+  }
+
   // The entry goes at the end of this folder's log, which stays in order.
   claim before log_file.append(log, end, entry) {
     log.file.name == log_path(folder).display() and log.added.is_empty() and every files: Files {
@@ -394,6 +458,7 @@ pub fn record(folder: Path, ball: Ball, amended: Int? = none) -> Saved {
 
   var log = open_to_write(folder)
   end = log_file.find_end(log.file)
+  warnings = Warnings { lost_end: find_lost_end(folder, end) }
   var current = recover(folder, log.file, end, amended)
   if amended is some(number) and not (1 <= number <= current.ball_count()) {
     fail Refusal.not_bowled(number)
@@ -406,7 +471,7 @@ pub fn record(folder: Path, ball: Ball, amended: Int? = none) -> Saved {
 
   // The ball is now saved. A failure from here on would have the scorer enter it twice.
   io.remove(mark_path(folder), durable: false) catch _ {}  // If it stays, it only costs a copy.
-  var saved = Saved { number: entry.number, totals: current.totals() }
+  var saved = Saved { number: entry.number, totals: current.totals(), warnings }
   path = checkpoints_path(folder)
   checkpoint_file.replace_after(
     path,

@@ -46,7 +46,7 @@ test "each over gets a checkpoint, and reopening replays only the balls since" {
 
   // The entries before the checkpoint aren't even read.
   flip_byte(log_path(game), 16 * entry_bytes)
-  expect score(game).runs == 20
+  expect score(game).totals.runs == 20
 }
 
 test "an amendment discards the checkpoint of an over that's no longer finished" {
@@ -61,12 +61,12 @@ test "after a crash that follows an amendment, the last checkpoint before its ba
   number = each(1, 6, 7, 12, 13, 18, 19, 20)
   record_and_crash(wide, amended: number)
   expect reopen().base.balls == (number - 1) / 6 * 6
-  expect score(game) == Totals { balls: 20, legal_balls: 19, runs: 24, wickets: 0 }
+  expect score(game).totals == Totals { balls: 20, legal_balls: 19, runs: 24, wickets: 0 }
 
   // The next ball rebuilds the rest.
   _ = record(game, single)
   expect reopen().base.overs() == 3
-  expect score(game) == Totals { balls: 21, legal_balls: 20, runs: 25, wickets: 0 }
+  expect score(game).totals == Totals { balls: 21, legal_balls: 20, runs: 25, wickets: 0 }
 }
 
 // Counts the reads that `score` makes of more than one record.
@@ -94,10 +94,10 @@ test "a damaged checkpoint is passed over, and then rebuilt" {
   start_with_singles(13)
   before = saved_checkpoints()
   flip_byte(checkpoints_path(game), checkpoint_bytes + each(0, 8, 16, 24, 32, 40, 48, 55))
-  expect reopen().base.overs() == 1 and score(game).runs == 13
+  expect reopen().base.overs() == 1 and score(game).totals.runs == 13
 
   _ = record(game, single)
-  expect reopen().base.overs() == 2 and score(game).runs == 14
+  expect reopen().base.overs() == 2 and score(game).totals.runs == 14
   expect saved_checkpoints().starts_with(before[..checkpoint_bytes])
 }
 
@@ -108,7 +108,7 @@ test "a checkpoint in another over's place is passed over, and then rebuilt" {
   (misplaced, usable_overs) =
     each((concat([second]), 0), (concat([second, first]), 0), (concat([first, first, second]), 1))
   io.save(checkpoints_path(game), misplaced)
-  expect reopen().base.overs() == usable_overs and score(game).runs == 13
+  expect reopen().base.overs() == usable_overs and score(game).totals.runs == 13
 
   expect_up_to_date(record(game, single), List.filled(14, single))
 }
@@ -136,7 +136,7 @@ test "the checkpoints of another log aren't used, even if its last ball is the s
   count = each(3, 6, 7)
   start_with_singles(count)
   io.copy_file(checkpoints_path("other"), checkpoints_path(game))
-  expect score(game).runs == count
+  expect score(game).totals.runs == count
 }
 
 test "a restored log doesn't use the checkpoints made after it, however far it then grows" {
@@ -148,7 +148,7 @@ test "a restored log doesn't use the checkpoints made after it, however far it t
   // Only ball 9 differs this time, and each crash leaves the old checkpoints in place.
   var balls = List.filled(8, single)
   for ball in [Ball { runs: 4 }] + List.filled(11, single) {
-    expect reopen().base.overs() == 1 and score(game) == model_totals(balls)
+    expect reopen().base.overs() == 1 and score(game).totals == model_totals(balls)
     record_and_crash(ball)
     balls.push(ball)
   }
@@ -200,7 +200,7 @@ type Reader = score | list_balls | check
 
 fn count_balls(reader: Reader) -> Size {
   match reader {
-    :score => score(game).balls
+    :score => score(game).totals.balls
     :list_balls => list_balls(game).size
     :check => check(game).totals.balls
   }
@@ -223,7 +223,7 @@ test "a writer waits for a reader, and another reader doesn't" {
     () => {
       log = open_to_read(game)
       _ = tasks.sleep(2s)
-      expect score(game).balls == 2 and log.size() == 2 * entry_bytes
+      expect score(game).totals.balls == 2 and log.size() == 2 * entry_bytes
     },
     () => {
       _ = tasks.sleep(1s)
@@ -236,7 +236,7 @@ test "a writer waits for a reader, and another reader doesn't" {
 
 test "a reader that waited while the log was copied reads the copy" {
   start_with_singles(2)
-  (totals, _) = tasks.all(
+  (found, _) = tasks.all(
     () => {
       _ = tasks.sleep(1s)
       score(game)
@@ -249,7 +249,7 @@ test "a reader that waited while the log was copied reads the copy" {
     },
   )
 
-  expect totals.balls == 3
+  expect found.totals.balls == 3
 }
 
 test "the log is copied only after a command that didn't finish saving" {
@@ -283,7 +283,13 @@ const most_changes = 17
 
 // Tries to record the ball, with the mishap after that many changes to the disk. Returns whether
 // the ball was acknowledged.
-fn record_with_mishap(edit disk: FakeDisk, ball: Ball, mishap: Mishap, changes: Int) -> Bool {
+fn record_with_mishap(
+  edit disk: FakeDisk,
+  ball: Ball,
+  mishap: Mishap,
+  changes: Int,
+  amended: Int? = none,
+) -> Bool {
   match mishap {
     :kill => disk.snapshot_at = changes
     :one_error => disk.failing_changes = [changes]
@@ -293,7 +299,7 @@ fn record_with_mishap(edit disk: FakeDisk, ball: Ball, mishap: Mishap, changes: 
   before = disk.changes_tried
   var is_saved = true
   with Fs, Disk, FileInfo, FileControl = edit disk {
-    _ = record(game, ball) catch io.Error(_) { is_saved = false }
+    _ = record(game, ball, amended) catch io.Error(_) { is_saved = false }
   }
 
   expect disk.changes_tried - before <= most_changes  // So each change gets its turn.
@@ -318,6 +324,20 @@ test "whatever befalls two commands in a row, the next ball and its score surviv
     Disk.restart(0)
     balls = list_balls(game)
     expect model_totals(balls) == saved.totals and acknowledged.all(ball => balls.has(ball))
+  }
+}
+
+test "no kill, disk error or power cut makes the log seem to have lost its end" {
+  // These create the file of checkpoints, add to it and rebuild it.
+  (count, amended) = each<(Int, Int?)>((5, none), (11, none), (13, some(1)))
+  start_with_singles(count)
+  var disk = Disk.at_snapshot()
+  disk.garbles_torn_writes = true
+  _ = record_with_mishap(edit disk, single, each(Mishap.all), each(0..most_changes), amended)
+  with Fs, Disk, FileInfo, FileControl = edit disk {
+    expect score(game).warnings == Warnings {}
+    Disk.restart(each(0..10))
+    expect score(game).warnings == Warnings {}
   }
 }
 
@@ -398,7 +418,7 @@ test "the score matches a plain list of the balls, whatever is left on disk" (st
   for step in steps {
     backups.push(saved_checkpoints())
     take_step(step, edit balls, backups)
-    expect score(game) == model_totals(balls)
+    expect score(game) == Score { totals: model_totals(balls), warnings: Warnings {} }
     expect list_balls(game) == balls
   }
 }

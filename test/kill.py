@@ -10,7 +10,9 @@ PROGRAM = os.environ["PROGRAM"]
 
 
 def run(*arguments):
-    return subprocess.run([PROGRAM, *arguments], check=True, capture_output=True, text=True).stdout
+    outcome = subprocess.run([PROGRAM, *arguments], check=True, capture_output=True, text=True)
+    assert outcome.stderr == "", (arguments, outcome.stderr)
+    return outcome.stdout
 
 
 def score_of(balls):
