@@ -265,19 +265,59 @@ test "whatever the log has lost, it's reported just when the last intact checkpo
   })
 }
 
-test "checkpoints that can't be read are a file error for each command that needs them" {
+// Runs a command that has to succeed with a warning about the checkpoints, and returns its output.
+fn warned(command: Str) -> Text {
+  outcome = run_command("game {command}")
+  expect outcome.exit_code == 0 and outcome.stderr.contains("checkpoints")
+  outcome.stdout
+}
+
+fn expect_file_error(command: Str, path: Str) {
+  outcome = run_command("game {command}")
+  expect outcome.exit_code == 3 and outcome.stdout == "" and outcome.stderr.contains(path)
+}
+
+test "a folder in the checkpoints' place doesn't stop the match" {
+  with_one_over(() => {
+    remove_file(checkpoints)
+    write_file("{checkpoints}/notes.txt", "mine\n")
+    expect warned("amend 1 1 --wide") == "amended ball 1: 308/2 in 0.5 overs (6 balls)\n"
+    expect warned("score") == "308/2 in 0.5 overs (6 balls)\n"
+    expect warned("ball 4") == "saved ball 7: 312/2 in 1.0 overs (7 balls)\n"
+    expect_file_error("check", checkpoints)
+    expect contents("{checkpoints}/notes.txt") == "mine\n".bytes
+  })
+}
+
+test "checkpoints that can't be read are a file error only for check" {
   with_singles(7, () => {
     before = contents(log)
     main_host().edit_disk(disk => { disk.denied = [checkpoints] })
-    for command in ["score", "check", "ball 4", "amend 7 4"] {
-      outcome = run_command("game {command}")
-      expect outcome.exit_code == 3
-        and outcome.stdout == ""
-        and outcome.stderr.contains(checkpoints)
-    }
-
+    expect_file_error("check", checkpoints)
+    expect warned("score") == "7/0 in 1.1 overs (7 balls)\n"
     expect contents(log) == before
     expect scorer("balls").ends_with("ball 7 (1.1): 1 run\n")
+    expect warned("ball 4") == "saved ball 8: 11/0 in 1.2 overs (8 balls)\n"
+    expect warned("amend 7 4") == "amended ball 7: 14/0 in 1.2 overs (8 balls)\n"
+  })
+}
+
+test "a log that can't be read is a file error" {
+  with_singles(7, () => {
+    main_host().edit_disk(disk => { disk.denied = [log] })
+    for command in ["score", "balls", "check", "ball 4", "amend 7 4"] {
+      expect_file_error(command, log)
+    }
+  })
+}
+
+test "check reports a damaged log even if the checkpoints can't be read" {
+  with_singles(7, () => {
+    var damaged = contents(log)
+    damaged[8] = 6
+    write_file(log, damaged)
+    main_host().edit_disk(disk => { disk.denied = [checkpoints] })
+    expect run_command("game check") == failure(4, "the log is damaged at entry 1")
   })
 }
 
