@@ -1,4 +1,6 @@
 // These tests run the real main on a simulated machine, with the innings in the folder "game".
+import file_details
+import io
 import server/scenarios {
   CommandResult, check_all_or_nothing, check_concurrent, main_host, power_loss, read_file_bytes,
   remove_file, run_command, set_disk_fault, start_command, write_file,
@@ -299,6 +301,68 @@ test "checkpoints that can't be read are a file error only for check" {
     expect scorer("balls").ends_with("ball 7 (1.1): 1 run\n")
     expect warned("ball 4") == "saved ball 8: 11/0 in 1.2 overs (8 balls)\n"
     expect warned("amend 7 4") == "amended ball 7: 14/0 in 1.2 overs (8 balls)\n"
+  })
+}
+
+type Obstacle = empty_folder | pipe | link_to_itself | link_to_folder | no_permission
+
+fn replace_checkpoints(obstacle: Obstacle) {
+  remove_file(checkpoints)
+  main_host().run_function(() => match obstacle {
+    :empty_folder => io.make_folders("game/checkpoints")
+    :pipe => file_details.make_pipe("game/checkpoints", 0x1a4)
+    :link_to_itself => file_details.make_symlink("checkpoints", "game/checkpoints")
+    :link_to_folder => file_details.make_symlink(".", "game/checkpoints")
+    :no_permission => {
+      io.save("game/checkpoints", [])
+      file_details.chmod("game/checkpoints", 0)
+    }
+  })
+}
+
+test "whatever is in the checkpoints' place, scoring goes on with a warning" {
+  with_singles(11, () => {
+    replace_checkpoints(each(Obstacle.all))
+    expect warned("score") == "11/0 in 1.5 overs (11 balls)\n"
+    expect warned("ball 4") == "saved ball 12: 15/0 in 2.0 overs (12 balls)\n"
+    expect warned("amend 1 2 --wide") == "amended ball 1: 16/0 in 1.5 overs (12 balls)\n"
+    expect_file_error("check", checkpoints)
+    remove_file(checkpoints)
+    expect scorer("check").starts_with("ok: 16/0 in 1.5 overs (12 balls), with 1 amendment\n")
+  })
+}
+
+test "whichever file call fails, the checkpoints stop only check, and no loss passes in silence" {
+  (command, stdout) = each(
+    ("score", "8/0 in 1.2 overs (8 balls)\n"),
+    ("ball 4", "saved ball 9: 12/0 in 1.3 overs (9 balls)\n"),
+    ("amend 7 4", "amended ball 7: 11/0 in 1.2 overs (8 balls)\n"),
+    ("check", ""),
+  )
+  with_singles(12, () => {
+    (cut, both) = (copy contents(log)[..8 * 16], contents(checkpoints))
+    var calls = 0
+    loop {
+      remove_file(mark)
+      write_file(log, cut)
+      write_file(checkpoints, both)
+      main_host().edit_disk(disk => { disk.failing_calls = [calls] })
+      outcome = run_command("game {command}")
+      unused = main_host().edit_disk(disk => replace(edit disk.failing_calls, []))
+
+      is_reported = outcome.stderr.contains(lost_end(8, 12))
+      if command == "check" {
+        expect outcome.stdout == "" and outcome.exit_code == if is_reported { 4 } else { 3 }
+      } else if outcome.exit_code == 0 {
+        expect outcome.stdout == stdout
+        expect is_reported or outcome.stderr.contains("the checkpoints couldn't be read")
+      } else {
+        expect outcome.exit_code == 3 and not outcome.stderr.contains("checkpoints")
+      }
+
+      if not unused.is_empty() { break }  // Every call has had its turn.
+      calls += 1
+    }
   })
 }
 

@@ -98,6 +98,10 @@ spec fn is_loss_in(found: LostEnd?, files: Files) -> Bool {
     }
 }
 
+spec fn has_failed_to_read_log() -> Bool {
+  log_file.find_end failed _ or log_file.checksum_at failed _ or log_file.read failed _
+}
+
 pub fn start(folder: Path) {
   // It makes an empty log, and can't replace one that's there.
   claim never uses files except [files.read, io.make_folders, io.save_new]
@@ -288,6 +292,9 @@ fn replay_all(log: io.File, end: log_file.End) -> Innings {
 pub fn score(folder: Path) -> Score {
   claim never uses files except [files.read, io.File.lock]
 
+  // No file error stops it but one from the log.
+  claim if fails io.Error(_) { open_to_read failed _ or has_failed_to_read_log() }
+
   // The score is that of a full replay, and nothing that a crash leaves is taken for damage.
   claim every files: Files {
     if folder_holds(folder, files) {
@@ -397,6 +404,14 @@ pub fn record(folder: Path, ball: Ball, amended: Int? = none) -> Saved {
     io.remove,
     checkpoint_file.replace_after,
   ]
+
+  // No file error stops it but one from the log or its mark.
+  claim if fails io.Error(_) {
+    open_to_write failed _
+      or has_failed_to_read_log()
+      or io.open_to_write failed _
+      or log_file.append failed _
+  }
 
   // The mark is there whenever the log may have an entry that isn't on the disk.
   claim before io.open_to_write(path, _, _) { path == mark_path(folder) }
