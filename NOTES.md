@@ -1,7 +1,6 @@
 # Notes
 
 ## Open questions about the spec
-- **Should checkpoints that can't be read stop the scoring?** Here they do, with exit code 3, until the file is deleted. The program could warn and replay the whole log.
 - **May the log be moved while a command is running?** Here it mustn't be. A `ball` that's waiting for its turn would begin a new log, and say `saved ball 1`.
 
 ## Rules that must always hold
@@ -13,6 +12,7 @@
 6. Each finished over gets a checkpoint, and reopening replays only the balls since the last one.
 7. If a checkpoint shows that saved balls are gone, `check` never says "ok", and no score is shown without the report.
 8. A kill, a power cut or a half-written ball never brings that report.
+9. Trouble with the checkpoints alone never stops me scoring, and never harms the log.
 
 ## Other rules
 - The runs given include the penalty, so a wide or a no-ball adds none by itself, and one with 0 runs is refused.
@@ -29,7 +29,7 @@
 - Scoring goes on, with no warning, over damage that's before the last checkpoint. `check` reports it, and no command repairs a log.
 - `ball` and `amend` have to be able to make files in the folder. After one that was killed or failed, the next needs room for a copy of the log, and a hard link to the old log no longer follows it.
 - If the checkpoints can't be written, the ball is still saved, and the command warns and exits with 0. After that or a crash, reopening replays from an earlier checkpoint until the next ball or amendment.
-- If the checkpoints' file exists but can't be read, a command that needs it exits with 3.
+- If the checkpoints exist but can't be read, or aren't a plain file, `score`, `ball` and `amend` replay the whole log, warn and exit with 0. `ball` and `amend` still try to write new ones. `check` exits with 3, or with 4 if the log is damaged too.
 - The log is the truth. If an older copy of it is restored, the checkpoints that came after that copy aren't used for the score, but do bring the report of a lost end.
 - For that report, a checkpoint is intact if its own checksum is right, even if it's stale, out of place or from another innings. The line's words are fixed, so it can say "1 entries".
 - A `score`, `ball` or `amend` that fails or is refused gives only its own error. `check` reports a lost end ahead of damage further back in the log.

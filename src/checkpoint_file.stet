@@ -5,6 +5,10 @@ import ./innings { Checkpoint, Entry, was_made_from }
 import ./log_file
 import ./records { StoredCheckpoint, checkpoint_bytes }
 
+// A file error in reading the checkpoints. It has its own type so that it can't be taken for one
+// from the log, which is the only kind that may stop a match.
+pub data Unreadable { error: io.Error }
+
 // Whether these bytes have an intact record of this checkpoint, after `index` other records.
 spec fn has_record_at(contents: [u8], index: Int, stored: StoredCheckpoint) -> Bool {
   at = index * checkpoint_bytes
@@ -55,13 +59,34 @@ pub spec fn are_records_of(added: [u8], checkpoints: [Checkpoint], log_checksum:
   }
 }
 
+// Returns none if there's no such file.
+pub fn open(path: Path) -> io.File? {
+  claim never uses files except [files.read]
+  claim if succeeds and result is some(file) { file.name == path.display() }
+  claim if succeeds and result is none { io.open failed _ }
+
+  file = io.open(path) catch error {
+    if error.reason is :missing { return none }
+    fail Unreadable { error }
+  }
+
+  // A folder or a pipe opens too, and if its size is small, no read would be there to fail.
+  found = file.stat() catch error { fail Unreadable { error } }
+  match found.kind {
+    :file => file
+    :folder => fail Unreadable { error: file.error(:is_folder) }
+    else => fail Unreadable { error: file.error(:not_file) }
+  }
+}
+
 // The number of overs that the file has a record for.
 pub fn overs(file: io.File) -> Size {
   claim every contents: List<u8> {
     if succeeds and io.holds(file.name, contents) { result == contents.size / checkpoint_bytes }
   }
 
-  file.size() / checkpoint_bytes
+  size = file.size() catch error { fail Unreadable { error } }
+  size / checkpoint_bytes
 }
 
 // Returns the record in this over's place, counting from 1, or none if it's torn or damaged.
@@ -72,8 +97,9 @@ fn read_record(file: io.File, over: Size) -> StoredCheckpoint? {
     }
   }
 
-  record = try file.read_exact((over - 1) * checkpoint_bytes, checkpoint_bytes)
-  records.decode_checkpoint(try records.unseal(record, 0))
+  at = (over - 1) * checkpoint_bytes
+  record = file.read_exact(at, checkpoint_bytes) catch error { fail Unreadable { error } }
+  records.decode_checkpoint(try records.unseal(try record, 0))
 }
 
 // Returns the checkpoint at the end of this over, or none if its record is torn, damaged or another

@@ -2,6 +2,7 @@
 import cli
 import io
 import system
+import ./checkpoint_file
 import ./innings
 import ./log_file
 import ./scoring { Ball, Kind, counted }
@@ -56,6 +57,10 @@ fn warn(warnings: store.Warnings) {
 
   if warnings.lost_end is some(lost) {
     Log.line("scorer: {system.unquoted_line(describe_loss(lost))}")
+  }
+
+  if warnings.unreadable is some(e) {
+    Log.line("scorer: the checkpoints couldn't be read, so the whole log was replayed: {e}")
   }
 }
 
@@ -150,6 +155,7 @@ fn main() -> u8 {
         report(:damaged, "the checkpoint after over {wrong.over} doesn't agree with the log")
       innings.NoSuchBall(missing) => report(:damaged, "the log skips to ball {missing.number}")
       log_file.Damaged(at) => report(:damaged, "the log is damaged at entry {at.position + 1}")
+      checkpoint_file.Unreadable(failure) => report(:file_error, "{failure.error}")
       io.Error(failure) => report(:file_error, "{failure}")
     }
   }

@@ -327,7 +327,7 @@ test "whatever is in the checkpoints' place, scoring goes on with a warning" {
     expect warned("ball 4") == "saved ball 12: 15/0 in 2.0 overs (12 balls)\n"
     expect warned("amend 1 2 --wide") == "amended ball 1: 16/0 in 1.5 overs (12 balls)\n"
     expect_file_error("check", checkpoints)
-    remove_file(checkpoints)
+    main_host().run_function(() => io.remove("game/checkpoints"))
     expect scorer("check").starts_with("ok: 16/0 in 1.5 overs (12 balls), with 1 amendment\n")
   })
 }

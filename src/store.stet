@@ -2,7 +2,7 @@
 // each over. The log is the only truth, and the checkpoints can always be made again from it. The
 // lock on the log covers the whole folder.
 import io
-import ./checkpoint_file
+import ./checkpoint_file { Unreadable }
 import ./innings { Checkpoint, Entry, Innings, agrees_with, balls_in, is_in_order }
 import ./log_file
 import ./records { StoredCheckpoint }
@@ -14,8 +14,9 @@ pub type Refusal = not_started | already_started | name_taken(name: Text) | not_
 // more. No checkpoint is written until its entries are on the disk, so a crash can't do this.
 pub data LostEnd { entries: Size, checkpointed: Size }
 
-// What reopening found wrong, though it didn't stop the command.
-pub data Warnings { lost_end: LostEnd? = none }
+// What reopening found wrong, though it didn't stop the command. With `unreadable`, the checkpoints
+// couldn't be read, so the whole log was replayed.
+pub data Warnings { lost_end: LostEnd? = none, unreadable: io.Error? = none }
 
 pub data Score { totals: Totals, warnings: Warnings }
 
@@ -96,6 +97,12 @@ spec fn is_loss_in(found: LostEnd?, files: Files) -> Bool {
         if shows_loss(files, lost) { found == some(lost) }
       }
     }
+}
+
+// A loss can also be missed if the checkpoints couldn't be read, but then there's that warning.
+spec fn warns_of_loss(warnings: Warnings, files: Files) -> Bool {
+  is_loss_in(warnings.lost_end, files)
+    or (warnings.lost_end is none and warnings.unreadable is not none)
 }
 
 spec fn has_failed_to_read_log() -> Bool {
@@ -199,7 +206,7 @@ fn find_lost_end(folder: Path, end: log_file.End) -> LostEnd? {
     }
   }
 
-  file = io.open(checkpoints_path(folder)) catch io.Error { reason: :missing, .. } { return none }
+  file = try checkpoint_file.open(checkpoints_path(folder))
   checkpointed = (try checkpoint_file.last_intact(file)).checkpoint.log_size
   if checkpointed > end.size { LostEnd { entries: end.size, checkpointed } } else { none }
 }
@@ -212,7 +219,7 @@ fn recover(folder: Path, log: io.File, end: log_file.End, amended: Int? = none) 
   claim never uses files except [files.read]
   claim every files: Files {
     if holds_up_to(folder, files, end) {
-      if succeeds { agrees_with(result, files.log) } else { fails io.Error }
+      if succeeds { agrees_with(result, files.log) } else { fails io.Error or fails Unreadable }
     }
   }
 
@@ -237,10 +244,7 @@ fn recover(folder: Path, log: io.File, end: log_file.End, amended: Int? = none) 
     }
   }
 
-  file = io.open(checkpoints_path(folder)) catch io.Error { reason: :missing, .. } {
-    return replay_all(log, end)
-  }
-
+  file = checkpoint_file.open(checkpoints_path(folder)) else return replay_all(log, end)
   var first_amended = amended
   for over in reverse 1..=checkpoint_file.overs(file) {
     invariant if amended is some(number) { first_amended is some(first) and first <= number }
@@ -274,6 +278,27 @@ fn recover(folder: Path, log: io.File, end: log_file.End, amended: Int? = none) 
   replay_all(log, end)
 }
 
+// Like `recover`, but no trouble with the checkpoints can stop it.
+fn recover_with_warnings(
+  folder: Path,
+  log: io.File,
+  end: log_file.End,
+  amended: Int? = none,
+) -> (Innings, Warnings) {
+  proved require log.name == log_path(folder).display()
+
+  var warnings = Warnings {}
+  recovered = {
+    warnings.lost_end = find_lost_end(folder, end)
+    recover(folder, log, end, amended)
+  } catch Unreadable(failure) {
+    warnings.unreadable = failure.error
+    replay_all(log, end)
+  }
+
+  (recovered, warnings)
+}
+
 fn replay_all(log: io.File, end: log_file.End) -> Innings {
   claim if succeeds { result.base == Totals {} }
   claim every contents: List<u8>, entries: List<Entry> {
@@ -299,8 +324,7 @@ pub fn score(folder: Path) -> Score {
   claim every files: Files {
     if folder_holds(folder, files) {
       if succeeds {
-        is_score_of(result.totals, balls_in(files.log))
-          and is_loss_in(result.warnings.lost_end, files)
+        is_score_of(result.totals, balls_in(files.log)) and warns_of_loss(result.warnings, files)
       } else {
         fails io.Error or open_to_read failed _
       }
@@ -308,9 +332,8 @@ pub fn score(folder: Path) -> Score {
   }
 
   log = open_to_read(folder)
-  end = log_file.find_end(log)
-  warnings = Warnings { lost_end: find_lost_end(folder, end) }
-  Score { totals: recover(folder, log, end).totals(), warnings }
+  (recovered, warnings) = recover_with_warnings(folder, log, log_file.find_end(log))
+  Score { totals: recovered.totals(), warnings }
 }
 
 pub fn list_balls(folder: Path) -> List<Ball> {
@@ -334,7 +357,10 @@ pub fn check(folder: Path) -> Report {
         is_score_of(result.totals, balls_in(files.log))
           and result.amendments == files.log.size - balls_in(files.log).size
       } else {
-        fails io.Error or open_to_read failed _ or (fails LostEnd(lost) and shows_loss(files, lost))
+        fails io.Error
+          or fails Unreadable
+          or open_to_read failed _
+          or (fails LostEnd(lost) and shows_loss(files, lost))
       }
     }
   }
@@ -351,7 +377,12 @@ pub fn check(folder: Path) -> Report {
 
   log = open_to_read(folder)
   end = log_file.find_end(log)
-  if find_lost_end(folder, end) is some(lost) { fail lost }
+  lost_end = find_lost_end(folder, end) catch unreadable {
+    _ = replay_all(log, end)  // Damage to the log is the worse news, so it comes first.
+    fail unreadable
+  }
+
+  if lost_end is some(lost) { fail lost }
 
   totals = replay_all(log, end).totals()
   recovered = recover(folder, log, end)
@@ -440,7 +471,7 @@ pub fn record(folder: Path, ball: Ball, amended: Int? = none) -> Saved {
   }
 
   claim every files: Files {
-    if succeeds and folder_holds(folder, files) { is_loss_in(result.warnings.lost_end, files) }
+    if succeeds and folder_holds(folder, files) { warns_of_loss(result.warnings, files) }
   }
 
   // The entry goes at the end of this folder's log, which stays in order.
@@ -473,8 +504,7 @@ pub fn record(folder: Path, ball: Ball, amended: Int? = none) -> Saved {
 
   var log = open_to_write(folder)
   end = log_file.find_end(log.file)
-  warnings = Warnings { lost_end: find_lost_end(folder, end) }
-  var current = recover(folder, log.file, end, amended)
+  var (current, warnings) = recover_with_warnings(folder, log.file, end, amended)
   if amended is some(number) and not (1 <= number <= current.ball_count()) {
     fail Refusal.not_bowled(number)
   }
