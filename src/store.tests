@@ -252,6 +252,24 @@ test "a reader that waited while the log was copied reads the copy" {
   expect found.totals.balls == 3
 }
 
+test "a ball doesn't begin a second score if the log is moved while it waits" {
+  start_with_singles(14)
+  before = saved_checkpoints()
+  _ = tasks.all(
+    () => {
+      _ = tasks.sleep(1s)
+      expect record(game, Ball { runs: 4 }) fails Refusal.not_started
+    },
+    () => {
+      _turn = open_to_write(game)
+      _ = tasks.sleep(2s)
+      io.rename(log_path(game), "moved.log")
+    },
+  )
+
+  expect io.list_names(game) == ["checkpoints"] and saved_checkpoints() == before
+}
+
 test "the log is copied only after a command that didn't finish saving" {
   start_with_singles(2)
   has_failed = each(false, true)
