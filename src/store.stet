@@ -162,6 +162,11 @@ fn open_to_write(folder: Path) -> io.Appender {
 
   claim if fails Refusal(_) { io.stat returned none }
 
+  // Opening the log would create a missing one, so that's done only if it's there, with no wait.
+  claim before io.open_appender(opened, _, wait, _) {
+    wait == 0s and last io.stat(path) returned some(_) and path == opened
+  }
+
   // It makes a copy unless the mark is gone, and the copy has just what it read under the lock.
   claim if succeeds {
     io.save returned _ or (last io.exists(path) returned false and path == mark_path(folder))

@@ -270,6 +270,54 @@ test "a ball doesn't begin a second score if the log is moved while it waits" {
   expect io.list_names(game) == ["checkpoints"] and saved_checkpoints() == before
 }
 
+type Departure = moved | removed | folder_moved | broken_link | moved_after_copy
+
+fn take_log_away(departure: Departure) {
+  match departure {
+    :moved => io.rename(log_path(game), "{game}/moved.log")
+    :removed => io.remove(log_path(game))
+    :folder_moved => io.rename(game, "moved")
+    :broken_link => {
+      io.remove(log_path(game))
+      file_details.make_symlink("gone.log", log_path(game))
+    }
+    :moved_after_copy => {
+      io.save(log_path(game), io.read(log_path(game)))
+      io.rename(log_path(game), "{game}/moved.log")
+    }
+  }
+}
+
+test "however the log goes, each command that was waiting is refused and changes nothing" {
+  start_with_singles(7)
+  if each(false, true) { io.save(mark_path(game), []) }
+  (departure, is_shared) = (each(Departure.all), each(false, true))
+
+  (files, _) = tasks.all(
+    () => {
+      held = io.open_to_write(log_path(game))
+      held.lock(shared: is_shared)
+      _ = tasks.sleep(2s)
+      take_log_away(departure)
+      copy Fs.files
+    },
+    () => {
+      _ = tasks.sleep(1s)
+      _ = tasks.all(
+        () => { expect record(game, single) fails Refusal.not_started },
+        () => {
+          expect record(game, wide, amended: 1) fails Refusal.not_started
+        },
+        () => {
+          if not is_shared { expect score(game) fails Refusal.not_started }
+        },
+      )
+    },
+  )
+
+  expect Fs.files == files
+}
+
 test "the log is copied only after a command that didn't finish saving" {
   start_with_singles(2)
   has_failed = each(false, true)
