@@ -1,7 +1,7 @@
 # Notes
 
 ## Open questions about the spec
-- **May the log be moved while a command is running?** Here it mustn't be. A `ball` that's waiting for its turn would begin a new log, and say `saved ball 1`.
+None.
 
 ## Rules that must always hold
 1. Once I'm told that a ball or an amendment is saved, it's never lost, whenever the program is killed.
@@ -24,6 +24,7 @@
 - Only `start` creates an innings, and it refuses a folder that has one. So a mistyped name can't begin a second score.
 - `start` also refuses a folder that has something called `checkpoints` or `balls.log.unsynced`, even if it's left from an innings whose log was deleted. Other files there are left alone.
 - Commands on the same innings wait their turn without limit, so `check`s that keep overlapping can keep a ball out.
+- A command whose log goes while it waits is refused, and leaves the folder as it is. If another log has taken its place by then, the command works on that one.
 - A bad last entry is taken to be half-written, and the next ball or amendment replaces it. Later damage to that one entry looks the same, and is reported only if a checkpoint was made from it.
 - Any other bad entry is damage. A command that reads it exits with 4 and changes nothing. Only `check` and `balls` always read the whole log.
 - Scoring goes on, with no warning, over damage that's before the last checkpoint. `check` reports it, and no command repairs a log.

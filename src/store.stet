@@ -150,6 +150,18 @@ fn open_to_read(folder: Path) -> io.File {
   }
 }
 
+// Waits until nobody has the log's lock, without creating a log that has gone.
+fn wait_for_turn(folder: Path) {
+  claim never uses files except [files.read, io.open_to_write, io.File.lock]
+  claim before io.open_to_write(path, create, _) { path == log_path(folder) and not create }
+
+  log = io.open_to_write(log_path(folder), create: false) catch io.Error { reason: :missing, .. } {
+    return
+  }
+
+  log.lock()
+}
+
 // Everyone else waits until the result is dropped.
 //
 // If the last writer left its mark, a sync may have failed. The entry would still read back, but no
@@ -172,7 +184,7 @@ fn open_to_write(folder: Path) -> io.Appender {
     io.save returned _ or (last io.exists(path) returned false and path == mark_path(folder))
   }
 
-  claim never uses files except [files.read, io.open_appender, io.save]
+  claim never uses files except [files.read, wait_for_turn, io.open_appender, io.save]
   claim before io.save(path, saved, durable) {
     path == log_path(folder)
       and durable
@@ -185,7 +197,11 @@ fn open_to_write(folder: Path) -> io.Appender {
   var copied: List<u8>? = none
   loop {
     if io.stat(log_path(folder)) is none { fail Refusal.not_started }
-    log = io.open_appender(log_path(folder))
+    log = io.open_appender(log_path(folder), wait: 0s) catch io.Error { reason: :busy, .. } {
+      wait_for_turn(folder)
+      continue
+    }
+
     if not io.exists(mark_path(folder)) { return log }
 
     // The copy has a lock of its own, which another writer may get first.
@@ -450,8 +466,14 @@ pub fn record(folder: Path, ball: Ball, amended: Int? = none) -> Saved {
   }
 
   // The mark is there whenever the log may have an entry that isn't on the disk.
-  claim before io.open_to_write(path, _, _) { path == mark_path(folder) }
-  claim before log_file.append(_, _, _) { io.open_to_write returned _ }
+  claim before io.open_to_write(path, create, _) {
+    path == mark_path(folder) or (path == log_path(folder) and not create)
+  }
+
+  claim before log_file.append(_, _, _) {
+    last io.open_to_write(path, create, _) returned _ and path == mark_path(folder) and create
+  }
+
   claim before io.remove(path, _) { path == mark_path(folder) and log_file.append returned _ }
 
   // Nothing is read afterward, so `files` below is what the folder held before the entry was added.

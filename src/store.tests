@@ -288,6 +288,13 @@ fn take_log_away(departure: Departure) {
   }
 }
 
+// The fake disk also lists a file that's been removed but is still open, under a NUL and a number.
+fn named_files() -> Map<Text, List<u8>> {
+  var files = copy Fs.files
+  files.retain((name, _) => not name.starts_with("\0"))
+  files
+}
+
 test "however the log goes, each command that was waiting is refused and changes nothing" {
   start_with_singles(7)
   if each(false, true) { io.save(mark_path(game), []) }
@@ -299,7 +306,7 @@ test "however the log goes, each command that was waiting is refused and changes
       held.lock(shared: is_shared)
       _ = tasks.sleep(2s)
       take_log_away(departure)
-      copy Fs.files
+      named_files()
     },
     () => {
       _ = tasks.sleep(1s)
@@ -315,7 +322,7 @@ test "however the log goes, each command that was waiting is refused and changes
     },
   )
 
-  expect Fs.files == files
+  expect named_files() == files
 }
 
 test "the log is copied only after a command that didn't finish saving" {
