@@ -408,6 +408,19 @@ test "a ball is acknowledged if only its checkpoint can't be saved" {
   })
 }
 
+test "a ball is acknowledged if the checkpoints are a link to the log" {
+  with_singles(2, () => {
+    before = contents(log)
+    main_host().run_function(() => file_details.make_symlink("balls.log", "game/checkpoints"))
+    process = start_command("game ball 4")
+    expect process.wait_for_exit(1m) == 0
+    expect process.stdout() == "saved ball 3: 6/0 in 0.3 overs (3 balls)\n"
+    expect process.stderr().contains("the checkpoints couldn't be updated")
+    expect contents(log).starts_with(before)
+    expect scorer("check").starts_with("ok: 6/0 in 0.3 overs (3 balls)")
+  })
+}
+
 // The checkpoints' bytes depend on when they were rebuilt, so they're judged by the score they
 // give.
 fn check_crashes(command: Str) {
