@@ -465,6 +465,10 @@ pub fn record(folder: Path, ball: Ball, amended: Int? = none) -> Saved {
       or log_file.append failed _
   }
 
+  // Once the ball is saved, it waits for no lock, so nothing can hold up the acknowledgment.
+  claim before io.open_appender(_, _, wait, _) { wait == 0s }
+  claim before io.File.lock(_, _, _) { log_file.append never called }
+
   // The mark is there whenever the log may have an entry that isn't on the disk.
   claim before io.open_to_write(path, create, _) {
     path == mark_path(folder) or (path == log_path(folder) and not create)

@@ -186,6 +186,46 @@ test "a ball doesn't begin a second score if the log is a link to a file that's 
   expect io.list_names(game) == ["balls.log"]
 }
 
+type Tangle = link_to_log | hard_link_to_log | log_is_link | locked | locked_to_read
+
+// Returns the open file of checkpoints, which holds any lock.
+fn tangle_checkpoints(tangle: Tangle) -> io.File {
+  (log, checkpoints) = (log_path(game), checkpoints_path(game))
+  if tangle is not :locked | :locked_to_read { io.remove(checkpoints) }
+  match tangle {
+    :link_to_log => file_details.make_symlink("balls.log", checkpoints)
+    :hard_link_to_log => file_details.make_hard_link(log, checkpoints)
+    :log_is_link => {
+      io.rename(log, checkpoints)
+      file_details.make_symlink("checkpoints", log)
+    }
+    :locked | :locked_to_read => {}
+  }
+
+  file = io.open_to_write(checkpoints)
+  if tangle is :locked | :locked_to_read { file.lock(shared: tangle is :locked_to_read) }
+  file
+}
+
+test "whoever has the checkpoints' lock, a ball is saved at once and the log is unharmed" {
+  // Each of these changes the checkpoints.
+  (count, ball, amended) =
+    each<(Int, Ball, Int?)>((5, single, none), (11, single, none), (7, wide, some(1)))
+  start_with_singles(count)
+  if each(false, true) { io.save(mark_path(game), []) }
+  _held = tangle_checkpoints(each(Tangle.all))
+
+  before = io.read(log_path(game))
+  :whole(saved) = tasks.within(1s, () => record(game, ball, amended)) else panic("it hung")
+
+  after = io.read(log_path(game))
+  expect after.starts_with(before) and after.size == before.size + entry_bytes
+  expect check(game).totals == saved.totals
+
+  // It warns unless they're up to date, as they can be once a copy has parted a hard link.
+  expect saved.checkpoint_error is not none or reopen().base.overs() == saved.totals.overs()
+}
+
 // Holds the writer's lock for a while with a ball in the log, and then takes the ball back, as a
 // command does whose sync is slow and fails.
 fn write_and_take_back() {
