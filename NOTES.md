@@ -29,7 +29,7 @@ None.
 - Any other bad entry is damage. A command that reads it exits with 4 and changes nothing. Only `check` and `balls` always read the whole log.
 - Scoring goes on, with no warning, over damage that's before the last checkpoint. `check` reports it, and no command repairs a log.
 - `ball` and `amend` have to be able to make files in the folder. After one that was killed or failed, the next needs room for a copy of the log, and a hard link to the old log no longer follows it.
-- If the checkpoints can't be written, the ball is still saved, and the command warns and exits with 0. After that or a crash, reopening replays from an earlier checkpoint until the next ball or amendment.
+- If the checkpoints can't be written, are locked by another program or are a link to the log, the ball is still saved, and the command warns and exits with 0. After that or a crash, reopening replays from an earlier checkpoint until the next ball or amendment.
 - If the checkpoints exist but can't be read, or aren't a plain file, `score`, `ball` and `amend` replay the whole log, warn and exit with 0. `ball` and `amend` still try to write new ones. `check` exits with 3, or with 4 if the log is damaged too.
 - The log is the truth. If an older copy of it is restored, the checkpoints that came after that copy aren't used for the score, but do bring the report of a lost end.
 - For that report, a checkpoint is intact if its own checksum is right, even if it's stale, out of place or from another innings. The line's words are fixed, so it can say "1 entries".

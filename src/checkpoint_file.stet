@@ -167,8 +167,12 @@ fn encode_all(checkpoints: [Checkpoint], log_checksum: u32) -> List<u8> {
 
 // Discards all but the first `kept` checkpoints, and adds those that were made from the log that
 // ends at `end`.
+//
+// The caller has the log's lock, so no other command has this file's. If it's taken, another
+// program has it, or this file is the log itself under a second name. Either way, this fails with
+// `busy` and changes nothing.
 pub fn replace_after(path: Path, kept: Size, checkpoints: [Checkpoint], end: log_file.End) {
-  claim before io.open_appender(opened, _, _, _) { opened == path }
+  claim before io.open_appender(opened, _, wait, _) { opened == path and wait == 0s }
   claim before io.Appender.cut_to(_, size) { size == kept * checkpoint_bytes }
   claim before io.Appender.add(file, added) {
     file.size == kept * checkpoint_bytes and are_records_of(added, checkpoints, end.checksum)
@@ -198,7 +202,7 @@ pub fn replace_after(path: Path, kept: Size, checkpoints: [Checkpoint], end: log
   if checkpoints.is_empty() and (io.stat(path)?.size else 0) == kept_bytes { return }
 
   added = encode_all(checkpoints, end.checksum)
-  var file = io.open_appender(path)
+  var file = io.open_appender(path, wait: 0s)
   file.cut_to(kept_bytes)
   file.add(added)
   file.sync()
