@@ -63,7 +63,7 @@ pub spec fn are_records_of(added: [u8], checkpoints: [Checkpoint], log_checksum:
 pub fn open(path: Path) -> io.File? {
   claim never uses files except [files.read]
   claim if succeeds and result is some(file) { file.name == path.display() }
-  claim if succeeds and result is none { io.open failed _ }
+  claim if succeeds and result is none { io.open failed io.Error { reason: :missing, .. } }
 
   file = io.open(path) catch error {
     if error.reason is :missing { return none }

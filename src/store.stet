@@ -88,15 +88,20 @@ spec fn shows_loss(files: Files, lost: LostEnd) -> Bool {
     }
 }
 
-// Whether `found` is the loss that the files show. It can only be missed if the checkpoints
-// couldn't be opened, as when there are none.
+// A missing file is never read, so `folder_holds` then allows any checkpoints.
+spec fn has_no_checkpoints() -> Bool { checkpoint_file.open returned none }
+
+// Whether `found` is the loss that the files show, or none if they show none.
 spec fn is_loss_in(found: LostEnd?, files: Files) -> Bool {
-  (if found is some(lost) { shows_loss(files, lost) })
-    and if io.open never failed {
-      every lost: LostEnd {
-        if shows_loss(files, lost) { found == some(lost) }
+  if found is some(lost) {
+    shows_loss(files, lost)
+  } else {
+    has_no_checkpoints() or every index: Size, last: StoredCheckpoint {
+      if checkpoint_file.is_last_intact(files.checkpoint_bytes, index, last) {
+        last.checkpoint.log_size <= files.log.size
       }
     }
+  }
 }
 
 // A loss can also be missed if the checkpoints couldn't be read, but then there's that warning.
@@ -196,6 +201,8 @@ fn open_to_write(folder: Path) -> io.Appender {
 
   var copied: List<u8>? = none
   loop {
+    invariant copied is none or io.save returned _
+
     if io.stat(log_path(folder)) is none { fail Refusal.not_started }
     log = io.open_appender(log_path(folder), wait: 0s) catch io.Error { reason: :busy, .. } {
       wait_for_turn(folder)
@@ -308,6 +315,18 @@ fn recover_with_warnings(
 ) -> (Innings, Warnings) {
   proved require log.name == log_path(folder).display()
 
+  claim every files: Files {
+    if succeeds and holds_up_to(folder, files, end) { warns_of_loss(result.1, files) }
+  }
+
+  claim every files: Files {
+    if holds_up_to(folder, files, end) {
+      if succeeds { agrees_with(result.0, files.log) } else { fails io.Error }
+    }
+  }
+
+  claim if succeeds and amended is some(number) and number >= 1 { result.0.base.balls < number }
+
   var warnings = Warnings {}
   recovered = {
     warnings.lost_end = find_lost_end(folder, end)
@@ -390,7 +409,7 @@ pub fn check(folder: Path) -> Report {
   claim every files: Files, index: Size, last: StoredCheckpoint {
     if succeeds
         and folder_holds(folder, files)
-        and io.open never failed
+        and not has_no_checkpoints()
         and checkpoint_file.is_last_intact(files.checkpoint_bytes, index, last) {
       last.checkpoint.log_size <= files.log.size
     }
@@ -484,7 +503,8 @@ pub fn record(folder: Path, ball: Ball, amended: Int? = none) -> Saved {
   claim after log_file.append(_, _, _) returned _ { log_file.has_read_nothing() }
 
   // A new ball gets the next number, only a ball that has been bowled can be amended, and the
-  // totals are those of a full replay. Nothing else is refused, short of a file error.
+  // totals are those of a full replay, with a warning of any loss. Nothing else is refused, short
+  // of a file error.
   claim every files: Files {
     if folder_holds(folder, files) {
       if succeeds {
@@ -493,16 +513,13 @@ pub fn record(folder: Path, ball: Ball, amended: Int? = none) -> Saved {
             result.totals,
             balls_in(files.log + [Entry { number: result.number, ball }]),
           )
+          and warns_of_loss(result.warnings, files)
       } else {
         fails io.Error
           or open_to_write failed _
           or (amended is some(number) and not is_number_for(number, amended, files.log))
       }
     }
-  }
-
-  claim every files: Files {
-    if succeeds and folder_holds(folder, files) { warns_of_loss(result.warnings, files) }
   }
 
   // The entry goes at the end of this folder's log, which stays in order.
@@ -548,6 +565,10 @@ pub fn record(folder: Path, ball: Ball, amended: Int? = none) -> Saved {
   // The ball is now saved. A failure from here on would have the scorer enter it twice.
   io.remove(mark_path(folder), durable: false) catch _ {}  // If it stays, it only costs a copy.
   var saved = Saved { number: entry.number, totals: current.totals(), warnings }
+  prove every files: Files {
+    if folder_holds(folder, files) { warns_of_loss(saved.warnings, files) }
+  }
+
   path = checkpoints_path(folder)
   checkpoint_file.replace_after(
     path,
