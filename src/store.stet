@@ -72,6 +72,13 @@ spec fn is_usable(stored: StoredCheckpoint, over: Int, files: Files) -> Bool {
     and not innings.is_stale_in(stored.checkpoint, files.log)
 }
 
+// Whether it starts from the beginning, or from a checkpoint in the file that isn't stale.
+spec fn starts_from_usable(recovered: Innings, files: Files) -> Bool {
+  recovered.base == Totals {} or any stored: StoredCheckpoint {
+    is_usable(stored, recovered.base.overs(), files) and recovered.base == stored.checkpoint.totals
+  }
+}
+
 // Whether it's the file's last checkpoint, and would still be usable once `amended` is amended.
 spec fn is_last_and_usable(stored: StoredCheckpoint, files: Files, amended: Int?) -> Bool {
   is_usable(stored, files.checkpoint_count(), files)
@@ -253,13 +260,8 @@ fn recover(folder: Path, log: io.File, end: log_file.End, amended: Int? = none) 
 
   claim if succeeds and amended is some(number) and number >= 1 { result.base.balls < number }
 
-  // It starts from the beginning, or from a checkpoint in the file that isn't stale.
   claim every files: Files {
-    if succeeds and holds_up_to(folder, files, end) {
-      result.base == Totals {} or any stored: StoredCheckpoint {
-        is_usable(stored, result.base.overs(), files) and result.base == stored.checkpoint.totals
-      }
-    }
+    if succeeds and holds_up_to(folder, files, end) { starts_from_usable(result, files) }
   }
 
   // The file's last checkpoint is used whenever it can be.
@@ -326,6 +328,10 @@ fn recover_with_warnings(
   }
 
   claim if succeeds and amended is some(number) and number >= 1 { result.0.base.balls < number }
+
+  claim every files: Files {
+    if succeeds and holds_up_to(folder, files, end) { starts_from_usable(result.0, files) }
+  }
 
   var warnings = Warnings {}
   recovered = {
