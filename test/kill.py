@@ -1,5 +1,6 @@
 #!/usr/bin/env python3
 # Kills the built program at random moments, and runs several copies of it at once.
+import fcntl
 import os
 import random
 import subprocess
@@ -75,5 +76,18 @@ def test_scorers_at_once():
     assert run("shared", "check").endswith("replays 2 balls from the checkpoint after over 13\n")
 
 
+def test_log_moved_during_wait():
+    run("moved", "start")
+    with open("moved/balls.log") as log:
+        fcntl.flock(log, fcntl.LOCK_EX)
+        process = subprocess.Popen([PROGRAM, "moved", "ball", "4"], stderr=subprocess.PIPE)
+        time.sleep(0.5)
+        os.rename("moved/balls.log", "moved.log")
+
+    assert process.communicate()[1] == b"scorer: no innings has been started there\n"
+    assert process.returncode == 1 and os.listdir("moved") == []
+
+
 test_kills()
 test_scorers_at_once()
+test_log_moved_during_wait()

@@ -11,16 +11,17 @@ import zlib
 BALLS = 1_000_000
 
 
-def run(*arguments):
+def run(*arguments, warning=""):
     began = time.monotonic()
     command = [os.environ["PROGRAM"], "game", *arguments]
-    output = subprocess.run(command, check=True, capture_output=True, text=True).stdout
+    outcome = subprocess.run(command, check=True, capture_output=True, text=True)
     print(f"{time.monotonic() - began:.3f} s: {' '.join(arguments)}")
-    return output
+    assert warning in outcome.stderr if warning else not outcome.stderr, (arguments, outcome.stderr)
+    return outcome.stdout
 
 
-def expect(arguments, ending):
-    output = run(*arguments.split())
+def expect(arguments, ending, warning=""):
+    output = run(*arguments.split(), warning=warning)
     assert output.endswith(ending + "\n"), (arguments, output[-200:])
 
 
@@ -48,3 +49,18 @@ shutil.copy("stale", "game/checkpoints")
 expect("score", "1000005/1 in 166666.5 overs (1000002 balls)")
 expect("check", "reopening replays 1000002 balls from the start")
 expect("balls", "ball 1000002 (166666.5): 0 runs, out")
+
+# The log loses its second half.
+os.truncate("game/balls.log", 500_000 * 16)
+lost = "the log has lost its end: it has 500000 entries, but a checkpoint was made from 1000002"
+expect("score", "500000/0 in 83333.2 overs (500000 balls)", lost)
+expect("ball 4", "saved ball 500001: 500004/0 in 83333.3 overs (500001 balls)", lost)
+expect("check", "reopening replays 3 balls from the checkpoint after over 83333")
+
+# The checkpoints are a link to the log, and then a folder.
+os.remove("game/checkpoints")
+os.symlink("balls.log", "game/checkpoints")
+expect("ball 4", "saved ball 500002: 500008/0 in 83333.4 overs (500002 balls)", "checkpoints")
+os.remove("game/checkpoints")
+os.mkdir("game/checkpoints")
+expect("score", "500008/0 in 83333.4 overs (500002 balls)", "checkpoints")
