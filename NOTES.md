@@ -4,33 +4,39 @@
 None.
 
 ## Rules that must always hold
-1. Once I'm told that a ball or an amendment is saved, it's never lost, whenever the program is killed.
-2. A half-written ball or amendment leaves no mark on the score.
-3. The score I'm shown is the one I'd get by adding up every ball as it was last amended, even if an amendment has moved the ends of overs.
-4. A checkpoint is never used once a ball in it has been amended, even if the crash came right after the amendment was saved.
+1. Once I'm told that a ball or a correction (an amendment, an insertion or a removal) is saved, it's never lost, whenever the program is killed.
+2. A half-written ball or correction leaves no mark on the score.
+3. The score I'm shown is the one I'd get by adding up the balls as they now stand, even if a correction has moved the ends of overs.
+4. A checkpoint is never used once a ball in it has been amended, removed or moved up by an insertion, even if the crash came right after the correction was saved.
 5. An over is six legal balls. Wides and no-balls add their runs and wickets, but don't count toward the six.
-6. Each finished over gets a checkpoint, and reopening replays only the balls since the last one.
+6. Each finished over gets a checkpoint, an over that's no longer finished has none, and reopening replays only the balls since the last one.
 7. If a checkpoint shows that saved balls are gone, `check` never says "ok", and no score is shown without the report.
-8. A kill, a power cut or a half-written ball never brings that report.
+8. A kill, a power cut, a half-written ball or a removal never brings that report.
 9. Trouble with the checkpoints alone never stops me scoring, and never harms the log.
+10. An insertion or a removal is wholly there or not there at all, and never loses, repeats, changes or reorders another ball.
+11. Balls are numbered from 1 with no gaps, and every command goes by the numbers that `balls` shows now.
+12. `history` shows exactly the corrections that the score includes, oldest first, each with the number that its ball had at the time.
 
 ## Other rules
 - The runs given include the penalty, so a wide or a no-ball adds none by itself, and one with 0 runs is refused.
 - One ball can have from 0 to 65,535 runs, which is what an entry has room for.
 - A batter can be out on any kind of ball.
 - For now an innings has no end. Balls are accepted after the tenth wicket and after any number of overs.
-- For now an amendment neither inserts nor removes a ball, so no ball's number ever changes.
-- `score` shows a ball that was wholly written but never acknowledged.
+- A ball can be inserted at any number from 1 to one more than the number of balls. At the very end it scores as `ball` would, but it's still an insertion in `history` and `check`.
+- No correction ever leaves `history` or `check`'s counts, even if it changed nothing, was undone, or was to a ball that has since been removed.
+- Once there has been an insertion or a removal, `check` counts all three kinds of correction, even those that are 0.
+- `score` and `history` show a ball or a correction that was wholly written but never acknowledged.
 - Only `start` creates an innings, and it refuses a folder that has one. So a mistyped name can't begin a second score.
 - `start` also refuses a folder that has something called `checkpoints` or `balls.log.unsynced`, even if it's left from an innings whose log was deleted. Other files there are left alone.
 - Commands on the same innings wait their turn without limit, so `check`s that keep overlapping can keep a ball out.
 - A command whose log goes while it waits is refused, and leaves the folder as it is. If another log has taken its place by then, the command works on that one.
-- A bad last entry is taken to be half-written, and the next ball or amendment replaces it. Later damage to that one entry looks the same, and is reported only if a checkpoint was made from it.
-- Any other bad entry is damage. A command that reads it exits with 4 and changes nothing. Only `check` and `balls` always read the whole log.
+- A bad last entry is taken to be half-written, and the next ball or correction replaces it. Later damage to that one entry looks the same, and is reported only if a checkpoint was made from it.
+- Any other bad entry is damage. A command that reads it exits with 4 and changes nothing. Only `check`, `balls` and `history` always read the whole log.
 - Scoring goes on, with no warning, over damage that's before the last checkpoint. `check` reports it, and no command repairs a log.
-- `ball` and `amend` have to be able to make files in the folder. After one that was killed or failed, the next needs room for a copy of the log, and a hard link to the old log no longer follows it.
-- If the checkpoints can't be written, are locked by another program or are a link to the log, the ball is still saved, and the command warns and exits with 0. After that or a crash, reopening replays from an earlier checkpoint until the next ball or amendment.
-- If the checkpoints exist but can't be read, or aren't a plain file, `score`, `ball` and `amend` replay the whole log, warn and exit with 0. `ball` and `amend` still try to write new ones. `check` exits with 3, or with 4 if the log is damaged too.
+- `ball` and the corrections have to be able to make files in the folder. After one that was killed or failed, the next needs room for a copy of the log, and a hard link to the old log no longer follows it.
+- If the checkpoints can't be written, are locked by another program or are a link to the log, the ball or correction is still saved, and the command warns and exits with 0. The warning begins "the ball is saved", or for `remove`, "the removal is saved". After that or a crash, reopening replays from an earlier checkpoint until the next ball or correction.
+- If the checkpoints exist but can't be read, or aren't a plain file, `score`, `ball` and the corrections replay the whole log, warn and exit with 0. All but `score` still try to write new ones. `check` exits with 3, or with 4 if the log is damaged too.
 - The log is the truth. If an older copy of it is restored, the checkpoints that came after that copy aren't used for the score, but do bring the report of a lost end.
 - For that report, a checkpoint is intact if its own checksum is right, even if it's stale, out of place or from another innings. The line's words are fixed, so it can say "1 entries".
-- A `score`, `ball` or `amend` that fails or is refused gives only its own error. `check` reports a lost end ahead of damage further back in the log.
+- `balls` and `history` never give that report, and show what the log still has.
+- A `score`, `ball` or correction that fails or is refused gives only its own error. `check` reports a lost end ahead of damage further back in the log.
