@@ -88,10 +88,10 @@ fn describe(found: store.Report) -> Text {
 fn run(folder: Path, command: Command) -> Text {
   // What's recorded is what the command asked for, once, and it's acknowledged just when it's
   // saved.
-  claim before store.record(at, ball, amended) {
+  claim before store.record(at, request) {
     at == folder and match command {
-      :ball(delivery) => ball == delivery.ball() and amended is none
-      :amend(number, delivery) => ball == delivery.ball() and amended == some(number)
+      :ball(delivery) => request == :bowl(delivery.ball())
+      :amend(number, delivery) => request == :amend(number, delivery.ball())
       :start | :score | :balls | :check => false
     }
   }
@@ -105,16 +105,16 @@ fn run(folder: Path, command: Command) -> Text {
 
   // No score is shown without its warnings.
   claim after store.score(_) returned score { warn(score.warnings) called }
-  claim after store.record(_, _, _) returned saved { warn(saved.warnings) called }
+  claim after store.record(_, _) returned saved { warn(saved.warnings) called }
 
   match command {
     :start => {
       store.start(folder)
       "started a new innings\n"
     }
-    :ball(delivery) => acknowledge("saved", store.record(folder, delivery.ball()))
+    :ball(delivery) => acknowledge("saved", store.record(folder, :bowl(delivery.ball())))
     :amend(number, delivery) =>
-      acknowledge("amended", store.record(folder, delivery.ball(), amended: number))
+      acknowledge("amended", store.record(folder, :amend(number, delivery.ball())))
     :score => {
       score = store.score(folder)
       warn(score.warnings)

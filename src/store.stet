@@ -8,6 +8,9 @@ import ./log_file
 import ./records { StoredCheckpoint }
 import ./scoring { Ball, Totals, is_score_of }
 
+// What the scorer asks to have saved.
+pub type Request = bowl(Ball) | amend(number: Int, Ball)
+
 pub type Refusal = not_started | already_started | name_taken(name: Text) | not_bowled(number: Int)
 
 // The log has `entries`, but the last intact checkpoint was made from `checkpointed`, which is
@@ -21,7 +24,7 @@ pub data Warnings { lost_end: LostEnd? = none, unreadable: io.Error? = none }
 pub data Score { totals: Totals, warnings: Warnings }
 
 // What the scorer is told once a ball is safe on disk. If the checkpoints couldn't be brought up to
-// date, the next ball or amendment tries again.
+// date, the next ball or correction tries again.
 pub data Saved {
   number: Size,
   totals: Totals,
@@ -79,10 +82,11 @@ spec fn starts_from_usable(recovered: Innings, files: Files) -> Bool {
   }
 }
 
-// Whether it's the file's last checkpoint, and would still be usable once `amended` is amended.
-spec fn is_last_and_usable(stored: StoredCheckpoint, files: Files, amended: Int?) -> Bool {
+// Whether it's the file's last checkpoint, and would still be usable after a correction at this
+// number.
+spec fn is_last_and_usable(stored: StoredCheckpoint, files: Files, corrected: Int?) -> Bool {
   is_usable(stored, files.checkpoint_count(), files)
-    and if amended is some(number) { number > stored.checkpoint.totals.balls }
+    and if corrected is some(number) { number > stored.checkpoint.totals.balls }
 }
 
 // Whether the last intact checkpoint shows this loss.
@@ -247,8 +251,8 @@ fn find_lost_end(folder: Path, end: log_file.End) -> LostEnd? {
 }
 
 // Rebuilds the innings from the last checkpoint that can be trusted, or else from the whole log. If
-// a ball is about to be amended, the checkpoint has to be from before that ball.
-fn recover(folder: Path, log: io.File, end: log_file.End, amended: Int? = none) -> Innings {
+// there's about to be a correction, the checkpoint has to be from before the `corrected` number.
+fn recover(folder: Path, log: io.File, end: log_file.End, corrected: Int? = none) -> Innings {
   proved require log.name == log_path(folder).display()
 
   claim never uses files except [files.read]
@@ -258,7 +262,7 @@ fn recover(folder: Path, log: io.File, end: log_file.End, amended: Int? = none) 
     }
   }
 
-  claim if succeeds and amended is some(number) and number >= 1 { result.base.balls < number }
+  claim if succeeds and corrected is some(number) and number >= 1 { result.base.balls < number }
 
   claim every files: Files {
     if succeeds and holds_up_to(folder, files, end) { starts_from_usable(result, files) }
@@ -269,24 +273,24 @@ fn recover(folder: Path, log: io.File, end: log_file.End, amended: Int? = none) 
     if succeeds
         and holds_up_to(folder, files, end)
         and io.open never failed
-        and is_last_and_usable(last, files, amended) {
+        and is_last_and_usable(last, files, corrected) {
       result.base == last.checkpoint.totals
     }
   }
 
   file = checkpoint_file.open(checkpoints_path(folder)) else return replay_all(log, end)
-  var first_amended = amended
+  var first_corrected = corrected
   for over in reverse 1..=checkpoint_file.overs(file) {
-    invariant if amended is some(number) { first_amended is some(first) and first <= number }
+    invariant if corrected is some(number) { first_corrected is some(first) and first <= number }
     invariant every files: Files, last: StoredCheckpoint {
-      if holds_up_to(folder, files, end) and is_last_and_usable(last, files, amended) {
-        over == files.checkpoint_count() and first_amended == amended
+      if holds_up_to(folder, files, end) and is_last_and_usable(last, files, corrected) {
+        over == files.checkpoint_count() and first_corrected == corrected
       }
     }
 
     stored = checkpoint_file.read(file, over) else continue
     checkpoint = stored.checkpoint
-    if first_amended is some(number) and number <= checkpoint.totals.balls { continue }
+    if first_corrected is some(number) and number <= checkpoint.totals.balls { continue }
     if not checkpoint_file.is_from_log(stored, log, end) { continue }
 
     entries = log_file.read(log, checkpoint.replay_from, end)
@@ -300,7 +304,7 @@ fn recover(folder: Path, log: io.File, end: log_file.End, amended: Int? = none) 
     }
 
     return innings.resume(checkpoint, entries) catch innings.Stale(stale) {
-      first_amended = stale.number  // This saves reading the log again for each stale checkpoint.
+      first_corrected = stale.number  // This saves reading the log again for each stale checkpoint.
       continue
     }
   }
@@ -313,7 +317,7 @@ fn recover_with_warnings(
   folder: Path,
   log: io.File,
   end: log_file.End,
-  amended: Int? = none,
+  corrected: Int? = none,
 ) -> (Innings, Warnings) {
   proved require log.name == log_path(folder).display()
 
@@ -327,7 +331,7 @@ fn recover_with_warnings(
     }
   }
 
-  claim if succeeds and amended is some(number) and number >= 1 { result.0.base.balls < number }
+  claim if succeeds and corrected is some(number) and number >= 1 { result.0.base.balls < number }
 
   claim every files: Files {
     if succeeds and holds_up_to(folder, files, end) { starts_from_usable(result.0, files) }
@@ -336,7 +340,7 @@ fn recover_with_warnings(
   var warnings = Warnings {}
   recovered = {
     warnings.lost_end = find_lost_end(folder, end)
-    recover(folder, log, end, amended)
+    recover(folder, log, end, corrected)
   } catch Unreadable(failure) {
     warnings.unreadable = failure.error
     replay_all(log, end)
@@ -436,13 +440,45 @@ pub fn check(folder: Path) -> Report {
   Report { totals, amendments: end.size - totals.balls, checkpoint: recovered.base }
 }
 
-// Whether it's the number of the amended ball, which has been bowled, or else the next number.
-spec fn is_number_for(number: Int, amended: Int?, log: [Entry]) -> Bool {
-  count = balls_in(log).size
-  if amended is none {
-    number == count + 1
-  } else {
-    amended == some(number) and 1 <= number <= count
+// The number of the ball that's to be corrected, or none for a new ball.
+fn Request.corrected(self) -> Int? {
+  match self {
+    :bowl(_) => none
+    :amend(number, _) => number
+  }
+}
+
+// Whether the innings has a place for it. Only a ball that has been bowled can be amended.
+spec fn is_allowed(request: Request, log: [Entry]) -> Bool {
+  match request {
+    :bowl(_) => true
+    :amend(number, _) => 1 <= number <= balls_in(log).size
+  }
+}
+
+// Whether the entry says just what was asked for.
+spec fn is_entry_for(entry: Entry, request: Request) -> Bool {
+  match request {
+    :bowl(ball) => entry.ball == ball
+    :amend(number, ball) => entry.number == number and entry.ball == ball
+  }
+}
+
+// Whether it's that entry, and can be added to this log. A new ball gets the next number.
+spec fn is_next_entry_for(entry: Entry, request: Request, log: [Entry]) -> Bool {
+  is_entry_for(entry, request)
+    and is_allowed(request, log)
+    and if request is :bowl(_) { entry.number == balls_in(log).size + 1 }
+}
+
+// The entry that carries out the request in an innings of `count` balls.
+fn Request.entry(self, count: Size) -> Entry {
+  match self {
+    :bowl(ball) => Entry { number: count + 1, ball }
+    :amend(number, ball) => {
+      if not (1 <= number <= count) { fail Refusal.not_bowled(number) }
+      Entry { number, ball }
+    }
   }
 }
 
@@ -463,15 +499,12 @@ spec fn are_checkpoints_after(kept: Int, checkpoints: [Checkpoint], log: [Entry]
     }
 }
 
-// Saves a new ball, or with `amended`, replaces the ball that has that number.
-pub fn record(folder: Path, ball: Ball, amended: Int? = none) -> Saved {
+// Saves a new ball or a correction.
+pub fn record(folder: Path, request: Request) -> Saved {
   // It's reported as saved just when the log has it, and no checkpoint gets ahead of the log.
   claim succeeds == (log_file.append returned _)
   claim log_file.append.calls.size <= 1
-  claim before log_file.append(_, _, entry) {
-    entry.ball == ball and (amended is none or amended == some(entry.number))
-  }
-
+  claim before log_file.append(_, _, entry) { is_entry_for(entry, request) }
   claim before checkpoint_file.replace_after(_, _, _, _) { log_file.append returned _ }
   claim never uses files except [
     files.read,
@@ -514,16 +547,13 @@ pub fn record(folder: Path, ball: Ball, amended: Int? = none) -> Saved {
   claim every files: Files {
     if folder_holds(folder, files) {
       if succeeds {
-        is_number_for(result.number, amended, files.log)
-          and is_score_of(
-            result.totals,
-            balls_in(files.log + [Entry { number: result.number, ball }]),
-          )
-          and warns_of_loss(result.warnings, files)
+        warns_of_loss(result.warnings, files) and any log_file.append(_, _, entry) returned _ {
+          is_next_entry_for(entry, request, files.log)
+            and result.number == entry.number
+            and is_score_of(result.totals, balls_in(files.log + [entry]))
+        }
       } else {
-        fails io.Error
-          or open_to_write failed _
-          or (amended is some(number) and not is_number_for(number, amended, files.log))
+        fails io.Error or open_to_write failed _ or not is_allowed(request, files.log)
       }
     }
   }
@@ -533,7 +563,7 @@ pub fn record(folder: Path, ball: Ball, amended: Int? = none) -> Saved {
     log.file.name == log_path(folder).display() and log.added.is_empty() and every files: Files {
       if folder_holds(folder, files) {
         log_file.is_end_of(end, files.log_bytes, files.log)
-          and is_number_for(entry.number, amended, files.log)
+          and is_next_entry_for(entry, request, files.log)
           and is_in_order(files.log + [entry])
       }
     }
@@ -558,12 +588,8 @@ pub fn record(folder: Path, ball: Ball, amended: Int? = none) -> Saved {
 
   var log = open_to_write(folder)
   end = log_file.find_end(log.file)
-  var (current, warnings) = recover_with_warnings(folder, log.file, end, amended)
-  if amended is some(number) and not (1 <= number <= current.ball_count()) {
-    fail Refusal.not_bowled(number)
-  }
-
-  entry = Entry { number: amended else (current.ball_count() + 1), ball }
+  var (current, warnings) = recover_with_warnings(folder, log.file, end, request.corrected())
+  entry = request.entry(current.ball_count())
   current.apply(entry)
   _ = io.open_to_write(mark_path(folder), durable: false)
   new_end = log_file.append(edit log, end, entry)

@@ -11,7 +11,7 @@ const wide = Ball { runs: 5, kind: :wide }
 
 fn start_with_singles(count: Int) {
   start(game)
-  for _ in 0..count { _ = record(game, single) }
+  for _ in 0..count { _ = record(game, :bowl(single)) }
 }
 
 fn reopen() -> Innings {
@@ -24,9 +24,9 @@ fn saved_checkpoints() -> List<u8> {
 }
 
 // Leaves the files as a crash does that comes right after the entry is saved.
-fn record_and_crash(ball: Ball, amended: Int? = none) {
+fn record_and_crash(request: Request) {
   before = saved_checkpoints()
-  _ = record(game, ball, amended)
+  _ = record(game, request)
   io.save(checkpoints_path(game), before)
 }
 
@@ -39,7 +39,7 @@ fn flip_byte(path: Path, at: Int) {
 test "each over gets a checkpoint, and reopening replays only the balls since" {
   start(game)
   for count in 1..=20 {
-    _ = record(game, single)
+    _ = record(game, :bowl(single))
     expect saved_checkpoints().size == count / 6 * checkpoint_bytes
     expect reopen().replayed_balls().size == count % 6
   }
@@ -51,7 +51,7 @@ test "each over gets a checkpoint, and reopening replays only the balls since" {
 
 test "an amendment discards the checkpoint of an over that's no longer finished" {
   start_with_singles(12)
-  _ = record(game, wide, amended: 3)
+  _ = record(game, :amend(3, wide))
   expect saved_checkpoints().size == checkpoint_bytes
   expect reopen().base == Totals { balls: 7, legal_balls: 6, runs: 11, wickets: 0 }
 }
@@ -59,12 +59,12 @@ test "an amendment discards the checkpoint of an over that's no longer finished"
 test "after a crash that follows an amendment, the last checkpoint before its ball is used" {
   start_with_singles(20)
   number = each(1, 6, 7, 12, 13, 18, 19, 20)
-  record_and_crash(wide, amended: number)
+  record_and_crash(:amend(number, wide))
   expect reopen().base.balls == (number - 1) / 6 * 6
   expect score(game).totals == Totals { balls: 20, legal_balls: 19, runs: 24, wickets: 0 }
 
   // The next ball rebuilds the rest.
-  _ = record(game, single)
+  _ = record(game, :bowl(single))
   expect reopen().base.overs() == 3
   expect score(game).totals == Totals { balls: 21, legal_balls: 20, runs: 25, wickets: 0 }
 }
@@ -78,14 +78,14 @@ fn long_reads_to_score() -> Int {
 
 test "reopening doesn't read the log again for each stale checkpoint" {
   start_with_singles(60)
-  for over in reverse 1..=10 { record_and_crash(wide, amended: over * 6) }
+  for over in reverse 1..=10 { record_and_crash(:amend(over * 6, wide)) }
   expect long_reads_to_score() == 2
 }
 
 test "whatever the order of amendments, reopening finds its checkpoint in two reads of the log" {
   start_with_singles(25)
   numbers = List.filled_by(3, _ => each(1, 12, 13, 24, 25))
-  for number in numbers { record_and_crash(wide, amended: number) }
+  for number in numbers { record_and_crash(:amend(number, wide)) }
   expect long_reads_to_score() <= 2
   expect numbers.min() is some(earliest) and reopen().base.balls == (earliest - 1) / 6 * 6
 }
@@ -96,7 +96,7 @@ test "a damaged checkpoint is passed over, and then rebuilt" {
   flip_byte(checkpoints_path(game), checkpoint_bytes + each(0, 8, 16, 24, 32, 40, 48, 55))
   expect reopen().base.overs() == 1 and score(game).totals.runs == 13
 
-  _ = record(game, single)
+  _ = record(game, :bowl(single))
   expect reopen().base.overs() == 2 and score(game).totals.runs == 14
   expect saved_checkpoints().starts_with(before[..checkpoint_bytes])
 }
@@ -110,19 +110,19 @@ test "a checkpoint in another over's place is passed over, and then rebuilt" {
   io.save(checkpoints_path(game), misplaced)
   expect reopen().base.overs() == usable_overs and score(game).totals.runs == 13
 
-  expect_up_to_date(record(game, single), List.filled(14, single))
+  expect_up_to_date(record(game, :bowl(single)), List.filled(14, single))
 }
 
 test "the checkpoints that a command wrote survive a power cut" {
   // These create the file of checkpoints, add to it, rebuild it and cut it short.
-  (count, ball, amended, overs) = each<(Int, Ball, Int?, Int)>(
-    (5, single, none, 1),
-    (11, single, none, 2),
-    (13, wide, some(1), 2),
-    (12, wide, some(8), 1),
+  (count, request, overs) = each<(Int, Request, Int)>(
+    (5, :bowl(single), 1),
+    (11, :bowl(single), 2),
+    (13, :amend(1, wide), 2),
+    (12, :amend(8, wide), 1),
   )
   start_with_singles(count)
-  _ = record(game, ball, amended)
+  _ = record(game, request)
   written = saved_checkpoints()
 
   Disk.restart(0)  // This loses everything that wasn't synced.
@@ -131,7 +131,7 @@ test "the checkpoints that a command wrote survive a power cut" {
 
 test "the checkpoints of another log aren't used, even if its last ball is the same" {
   start("other")
-  for runs in [4, 1, 1, 1, 1, 1] { _ = record("other", Ball { runs: u16(runs) }) }
+  for runs in [4, 1, 1, 1, 1, 1] { _ = record("other", :bowl(Ball { runs: u16(runs) })) }
 
   count = each(3, 6, 7)
   start_with_singles(count)
@@ -142,25 +142,25 @@ test "the checkpoints of another log aren't used, even if its last ball is the s
 test "a restored log doesn't use the checkpoints made after it, however far it then grows" {
   start_with_singles(8)
   backup = io.read(log_path(game))
-  for _ in 0..11 { _ = record(game, single) }
+  for _ in 0..11 { _ = record(game, :bowl(single)) }
   io.save(log_path(game), backup)
 
   // Only ball 9 differs this time, and each crash leaves the old checkpoints in place.
   var balls = List.filled(8, single)
   for ball in [Ball { runs: 4 }] + List.filled(11, single) {
     expect reopen().base.overs() == 1 and score(game).totals == model_totals(balls)
-    record_and_crash(ball)
+    record_and_crash(:bowl(ball))
     balls.push(ball)
   }
 
-  expect_up_to_date(record(game, single), balls + [single])
+  expect_up_to_date(record(game, :bowl(single)), balls + [single])
 }
 
 test "an innings that can be started works, and harms nothing that was in its folder" {
   // This finds the names that an innings uses, even after a failure.
   start_with_singles(7)
   Fs.failing_syncs = 1
-  expect record(game, single) fails io.Error { .. }
+  expect record(game, :bowl(single)) fails io.Error { .. }
   name = each(io.list_names(game) + ["notes"])
 
   io.make_folders("home")
@@ -172,7 +172,9 @@ test "an innings that can be started works, and harms nothing that was in its fo
   start("home") catch Refusal(_) { is_started = false }
   expect is_started or name != "notes"
   if is_started {
-    for _ in 0..7 { expect record("home", single).checkpoint_error is none }
+    for _ in 0..7 {
+      expect record("home", :bowl(single)).checkpoint_error is none
+    }
   }
 
   expect io.read(own) == "mine".bytes
@@ -182,7 +184,7 @@ test "a ball doesn't begin a second score if the log is a link to a file that's 
   io.make_folders(game)
   file_details.make_symlink("monday.log", log_path(game))
   expect score(game) fails Refusal.not_started
-  expect record(game, single) fails Refusal.not_started
+  expect record(game, :bowl(single)) fails Refusal.not_started
   expect io.list_names(game) == ["balls.log"]
 }
 
@@ -209,14 +211,14 @@ fn tangle_checkpoints(tangle: Tangle) -> io.File {
 
 test "whoever has the checkpoints' lock, a ball is saved at once and the log is unharmed" {
   // Each of these changes the checkpoints.
-  (count, ball, amended) =
-    each<(Int, Ball, Int?)>((5, single, none), (11, single, none), (7, wide, some(1)))
+  (count, request) =
+    each<(Int, Request)>((5, :bowl(single)), (11, :bowl(single)), (7, :amend(1, wide)))
   start_with_singles(count)
   if each(false, true) { io.save(mark_path(game), []) }
   _held = tangle_checkpoints(each(Tangle.all))
 
   before = io.read(log_path(game))
-  :whole(saved) = tasks.within(1s, () => record(game, ball, amended)) else panic("it hung")
+  :whole(saved) = tasks.within(1s, () => record(game, request)) else panic("it hung")
 
   after = io.read(log_path(game))
   expect after.starts_with(before) and after.size == before.size + entry_bytes
@@ -267,7 +269,7 @@ test "a writer waits for a reader, and another reader doesn't" {
     },
     () => {
       _ = tasks.sleep(1s)
-      record(game, single)
+      record(game, :bowl(single))
     },
   )
 
@@ -285,7 +287,7 @@ test "a reader that waited while the log was copied reads the copy" {
       original = open_to_write(game)
       _ = tasks.sleep(2s)
       io.save(log_path(game), original.file.read_all())
-      _ = record(game, single)
+      _ = record(game, :bowl(single))
     },
   )
 
@@ -298,7 +300,7 @@ test "a ball doesn't begin a second score if the log is moved while it waits" {
   _ = tasks.all(
     () => {
       _ = tasks.sleep(1s)
-      expect record(game, Ball { runs: 4 }) fails Refusal.not_started
+      expect record(game, :bowl(Ball { runs: 4 })) fails Refusal.not_started
     },
     () => {
       _turn = open_to_write(game)
@@ -351,9 +353,9 @@ test "however the log goes, each command that was waiting is refused and changes
     () => {
       _ = tasks.sleep(1s)
       _ = tasks.all(
-        () => { expect record(game, single) fails Refusal.not_started },
+        () => { expect record(game, :bowl(single)) fails Refusal.not_started },
         () => {
-          expect record(game, wide, amended: 1) fails Refusal.not_started
+          expect record(game, :amend(1, wide)) fails Refusal.not_started
         },
         () => {
           if not is_shared { expect score(game) fails Refusal.not_started }
@@ -370,11 +372,11 @@ test "the log is copied only after a command that didn't finish saving" {
   has_failed = each(false, true)
   if has_failed {
     Fs.failing_syncs = 1
-    expect record(game, single) fails io.Error { .. }
+    expect record(game, :bowl(single)) fails io.Error { .. }
   }
 
   before = io.open(log_path(game))
-  expect record(game, single).number == 3 and not io.exists(mark_path(game))
+  expect record(game, :bowl(single)).number == 3 and not io.exists(mark_path(game))
   expect io.open(log_path(game)).stat().is_same_file(before.stat()) == not has_failed
 }
 
@@ -394,15 +396,9 @@ type Mishap = kill | one_error | two_errors
 
 const most_changes = 17
 
-// Tries to record the ball, with the mishap after that many changes to the disk. Returns whether
-// the ball was acknowledged.
-fn record_with_mishap(
-  edit disk: FakeDisk,
-  ball: Ball,
-  mishap: Mishap,
-  changes: Int,
-  amended: Int? = none,
-) -> Bool {
+// Tries to record it, with the mishap after that many changes to the disk. Returns whether it was
+// acknowledged.
+fn record_with_mishap(edit disk: FakeDisk, request: Request, mishap: Mishap, changes: Int) -> Bool {
   match mishap {
     :kill => disk.snapshot_at = changes
     :one_error => disk.failing_changes = [changes]
@@ -412,7 +408,7 @@ fn record_with_mishap(
   before = disk.changes_tried
   var is_saved = true
   with Fs, Disk, FileInfo, FileControl = edit disk {
-    _ = record(game, ball, amended) catch io.Error(_) { is_saved = false }
+    _ = record(game, request) catch io.Error(_) { is_saved = false }
   }
 
   expect disk.changes_tried - before <= most_changes  // So each change gets its turn.
@@ -427,13 +423,13 @@ test "whatever befalls two commands in a row, the next ball and its score surviv
   start_with_log_of_singles(each(0, 1, 255))
   var disk = Disk.at_snapshot(), acknowledged = List<Ball>()
   for ball in [Ball { runs: 2 }, Ball { runs: 3 }] {
-    if record_with_mishap(edit disk, ball, each(Mishap.all), each(0..most_changes)) {
+    if record_with_mishap(edit disk, :bowl(ball), each(Mishap.all), each(0..most_changes)) {
       acknowledged.push(ball)
     }
   }
 
   with Fs, Disk, FileInfo, FileControl = edit disk {
-    saved = record(game, Ball { runs: 4 })
+    saved = record(game, :bowl(Ball { runs: 4 }))
     Disk.restart(0)
     balls = list_balls(game)
     expect model_totals(balls) == saved.totals and acknowledged.all(ball => balls.has(ball))
@@ -442,11 +438,12 @@ test "whatever befalls two commands in a row, the next ball and its score surviv
 
 test "no kill, disk error or power cut makes the log seem to have lost its end" {
   // These create the file of checkpoints, add to it and rebuild it.
-  (count, amended) = each<(Int, Int?)>((5, none), (11, none), (13, some(1)))
+  (count, request) =
+    each<(Int, Request)>((5, :bowl(single)), (11, :bowl(single)), (13, :amend(1, single)))
   start_with_singles(count)
   var disk = Disk.at_snapshot()
   disk.garbles_torn_writes = true
-  _ = record_with_mishap(edit disk, single, each(Mishap.all), each(0..most_changes), amended)
+  _ = record_with_mishap(edit disk, request, each(Mishap.all), each(0..most_changes))
   with Fs, Disk, FileInfo, FileControl = edit disk {
     expect score(game).warnings == Warnings {}
     Disk.restart(each(0..10))
@@ -497,25 +494,25 @@ fn take_step(step: Step, edit balls: List<Ball>, backups: [List<u8>]) {
   match step {
     :bowl(ball) => {
       balls.push(ball)
-      expect_up_to_date(record(game, ball), balls)
+      expect_up_to_date(record(game, :bowl(ball)), balls)
     }
     :bowl_five => for _ in 0..5 { take_step(:bowl(single), edit balls, backups) }
     :bowl_and_crash(ball) => {
       balls.push(ball)
-      record_and_crash(ball)
+      record_and_crash(:bowl(ball))
     }
     :amend(pick, ball) => {
       index = Int(pick) % balls.size
       balls[index] = ball
-      expect_up_to_date(record(game, ball, amended: index + 1), balls)
+      expect_up_to_date(record(game, :amend(index + 1, ball)), balls)
     }
     :amend_and_crash(pick, ball) => {
       index = Int(pick) % balls.size
       balls[index] = ball
-      record_and_crash(ball, amended: index + 1)
+      record_and_crash(:amend(index + 1, ball))
     }
     :tear_amendment(pick, ball, written) => {
-      record_and_crash(ball, amended: Int(pick) % balls.size + 1)
+      record_and_crash(:amend(Int(pick) % balls.size + 1, ball))
       log = io.open_to_write(log_path(game))
       log.resize(log.size() - entry_bytes + written)
     }
