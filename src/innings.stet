@@ -6,6 +6,9 @@ import ./scoring { Ball, Totals, is_score_of }
 // number records a new ball, and each later one amends it.
 pub data Entry { number: Size, ball: Ball }
 
+// What an entry did, other than record a new ball. The number is the one its ball had at the time.
+pub type Correction = amended(number: Size, ball: Ball, was: Ball)
+
 // The totals at the end of an over. With its defaults, it stands for the start of the innings.
 //
 // The two positions in the log are the same until a checkpoint is rebuilt. Then the entries between
@@ -51,6 +54,20 @@ pub spec fn can_follow(entry: Entry, log: [Entry]) -> Bool {
 
 pub spec fn is_in_order(log: [Entry]) -> Bool {
   every at, entry in log { can_follow(entry, log[..at]) }
+}
+
+// The correction that the entry makes to these balls, if it makes one.
+pub spec fn correction_to(balls: [Ball], entry: Entry) -> Correction? {
+  was = try balls.get(entry.number - 1)
+  some(:amended(entry.number, entry.ball, was))
+}
+
+// The corrections that went into `balls_in(log)`, oldest first.
+pub spec fn corrections_in(log: [Entry]) -> [Correction] {
+  last = log.last() else return []
+  earlier = log[..log.size - 1]
+  correction = correction_to(balls_in(earlier), last) else return corrections_in(earlier)
+  corrections_in(earlier) + [correction]
 }
 
 // Whether the totals are those of the first balls of the log, however many they cover.
@@ -156,7 +173,33 @@ pub fn replay(entries: [Entry]) -> Innings {
   innings
 }
 
+// Replays the whole log, and lists its corrections.
+pub fn history(entries: [Entry]) -> List<Correction> {
+  claim succeeds == is_in_order(entries)
+  claim if succeeds { result == corrections_in(entries) }
+
+  var innings = replay([]), corrections = List<Correction>()
+  for entry in entries {
+    if innings.correction_by(entry) is some(correction) { corrections.push(correction) }
+    innings.apply(entry)
+  }
+
+  corrections
+}
+
 pub fn Innings.ball_count(self) -> Size { @base.balls + @recent.size }
+
+// The correction that `apply` would make with this entry, if it would make one.
+pub fn Innings.correction_by(self, entry: Entry) -> Correction? {
+  claim every log: List<Entry> {
+    if agrees_with(self, log) and entry.number > @base.balls {
+      result == correction_to(balls_in(log), entry)
+    }
+  }
+
+  was = (try @recent.get(entry.number - @base.balls - 1)).ball
+  some(:amended(entry.number, entry.ball, was))
+}
 
 // Applies the log's next entry, which has to be for a ball that comes after the checkpoint.
 pub fn Innings.apply(edit self, entry: Entry) {

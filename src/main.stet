@@ -3,7 +3,7 @@ import cli
 import io
 import system
 import ./checkpoint_file
-import ./innings
+import ./innings { Correction }
 import ./log_file
 import ./scoring { Ball, Kind, counted }
 import ./store
@@ -25,6 +25,7 @@ type Command =
   | amend(number: Int, Delivery)  // replace the ball that has this number
   | score                         // print the score
   | balls                         // list the balls, as amended
+  | history                       // list the corrections, oldest first
   | check                         // read the whole log, and compare it with the checkpoints' score
 
 data Delivery {
@@ -84,6 +85,12 @@ fn describe(found: store.Report) -> Text {
     """
 }
 
+fn describe_correction(correction: Correction) -> Text {
+  match correction {
+    :amended(number, ball, was) => "amended ball {number}: {ball.summary()} (was {was.summary()})\n"
+  }
+}
+
 // Returns what to print. Nothing is printed until the work is done and the files are unlocked.
 fn run(folder: Path, command: Command) -> Text {
   // What's recorded is what the command asked for, once, and it's acknowledged just when it's
@@ -92,7 +99,7 @@ fn run(folder: Path, command: Command) -> Text {
     at == folder and match command {
       :ball(delivery) => request == :bowl(delivery.ball())
       :amend(number, delivery) => request == :amend(number, delivery.ball())
-      :start | :score | :balls | :check => false
+      :start | :score | :balls | :history | :check => false
     }
   }
 
@@ -121,6 +128,7 @@ fn run(folder: Path, command: Command) -> Text {
       "{score.totals.summary()}\n"
     }
     :balls => scoring.scorecard(store.list_balls(folder))
+    :history => store.history(folder).map(describe_correction).join("")
     :check => describe(store.check(folder))
   }
 }

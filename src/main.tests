@@ -67,6 +67,22 @@ test "an amendment replaces the whole ball, and can move the end of an over" {
   })
 }
 
+test "history lists each amendment with what the ball was, even one that changed nothing" {
+  with_singles(7, () => {
+    expect scorer("history") == ""
+    for command in ["amend 4 0 --out", "ball 2", "amend 4 3 --no-ball", "amend 8 2"] {
+      _ = scorer(command)
+    }
+
+    expect scorer("history") == """
+      amended ball 4: 0 runs, out (was 1 run)
+      amended ball 4: 3 runs, no-ball (was 0 runs, out)
+      amended ball 8: 2 runs (was 2 runs)
+
+      """
+  })
+}
+
 test "only a ball that has been bowled can be amended" {
   with_singles(2, () => {
     for number in [Int.min_value(), -1, 0, 3, Int.max_value()] {
@@ -81,7 +97,7 @@ test "an innings has to be started, and only once" {
   with_singles(1, () => {
     expect run_command("game start") == failure(1, "there's already an innings there")
     expect scorer("score") == "1/0 in 0.1 overs (1 ball)\n"
-    for command in ["gmae score", "gmae ball 1", ". ball 1"] {
+    for command in ["gmae score", "gmae history", "gmae ball 1", ". ball 1"] {
       expect run_command(command) == failure(1, "no innings has been started there")
     }
   })
@@ -146,7 +162,7 @@ test "a damaged log is reported by each command that needs that part, and left a
     var damaged = contents(log)
     damaged[2 * 16 + 8] = 6
     write_file(log, damaged)
-    for command in ["game check", "game balls", "game amend 1 4"] {
+    for command in ["game check", "game balls", "game history", "game amend 1 4"] {
       expect run_command(command) == failure(4, "the log is damaged at entry 3")
     }
 
@@ -167,7 +183,7 @@ test "an entry that has a good checksum but makes no sense is damage, even if it
     body[at] = byte
     damaged = concat([good[..32], records.seal(body, records.checksum_of(good[..32]))])
     write_file(log, damaged)
-    for command in ["score", "balls", "check", "ball 4", "amend 1 4"] {
+    for command in ["score", "balls", "history", "check", "ball 4", "amend 1 4"] {
       expect run_command("game {command}") == failure(4, message)
     }
 
@@ -256,7 +272,10 @@ test "whatever the log has lost, it's reported just when the last intact checkpo
           expect checked.exit_code == 0 and checked.stderr == ""
         }
 
-        expect run_on(cut, left, "balls") == run_on(cut, [], "balls")
+        for command in ["balls", "history"] {
+          expect run_on(cut, left, command) == run_on(cut, [], command)
+        }
+
         for command in ["score", "ball 4", "amend 1 2"] {
           stdout = run_on(cut, [], command).stdout
           expect run_on(cut, left, command) == CommandResult { stdout, stderr }
@@ -301,6 +320,7 @@ test "checkpoints that can't be read are a file error only for check" {
     expect scorer("balls").ends_with("ball 7 (1.1): 1 run\n")
     expect warned("ball 4") == "saved ball 8: 11/0 in 1.2 overs (8 balls)\n"
     expect warned("amend 7 4") == "amended ball 7: 14/0 in 1.2 overs (8 balls)\n"
+    expect scorer("history") == "amended ball 7: 4 runs (was 1 run)\n"
   })
 }
 
@@ -369,7 +389,7 @@ test "whichever file call fails, the checkpoints stop only check, and no loss pa
 test "a log that can't be read is a file error" {
   with_singles(7, () => {
     main_host().edit_disk(disk => { disk.denied = [log] })
-    for command in ["score", "balls", "check", "ball 4", "amend 7 4"] {
+    for command in ["score", "balls", "history", "check", "ball 4", "amend 7 4"] {
       expect_file_error(command, log)
     }
   })
@@ -424,7 +444,8 @@ test "a ball is acknowledged if the checkpoints are a link to the log" {
 // The checkpoints' bytes depend on when they were rebuilt, so they're judged by the score they
 // give.
 fn check_crashes(command: Str) {
-  check_all_or_nothing(command, reads: ["game score", "game balls"], ignored_files: [checkpoints])
+  reads: List<Text> = ["game score", "game balls", "game history"]
+  check_all_or_nothing(command, reads: reads, ignored_files: [checkpoints])
 }
 
 test "starting an innings happens completely or not at all" {

@@ -54,15 +54,18 @@ pub fn Totals.summary(self) -> Text {
   "{@runs}/{@wickets} in {overs} overs ({counted(@balls, "ball")})"
 }
 
+pub fn Ball.summary(self) -> Text {
+  wicket = if @is_out { ", out" } else { "" }
+  "{counted(@runs, "run")}{@kind.remark}{wicket}"
+}
+
 // Lists each ball with its number and its place in the over. A wide or a no-ball has the same place
 // as the ball that's bowled again after it.
 pub fn scorecard(balls: [Ball]) -> Text {
   var card = "", before = Totals {}
   for ball in balls {
     place = "{before.overs()}.{before.legal_balls % balls_per_over + 1}"
-    runs = counted(ball.runs, "run")
-    wicket = if ball.is_out { ", out" } else { "" }
-    card.add("ball {before.balls + 1} ({place}): {runs}{ball.kind.remark}{wicket}\n")
+    card.add("ball {before.balls + 1} ({place}): {ball.summary()}\n")
     before = before.after(ball)
   }
 

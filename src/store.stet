@@ -3,7 +3,7 @@
 // lock on the log covers the whole folder.
 import io
 import ./checkpoint_file { Unreadable }
-import ./innings { Checkpoint, Entry, Innings, agrees_with, balls_in, is_in_order }
+import ./innings { Checkpoint, Correction, Entry, Innings, agrees_with, balls_in, is_in_order }
 import ./log_file
 import ./records { StoredCheckpoint }
 import ./scoring { Ball, Totals, is_score_of }
@@ -396,6 +396,22 @@ pub fn list_balls(folder: Path) -> List<Ball> {
 
   log = open_to_read(folder)
   replay_all(log, log_file.find_end(log)).replayed_balls()
+}
+
+pub fn history(folder: Path) -> List<Correction> {
+  claim never uses files except [files.read, io.File.lock]
+  claim every files: Files {
+    if folder_holds(folder, files) {
+      if succeeds {
+        result == innings.corrections_in(files.log)
+      } else {
+        fails io.Error or open_to_read failed _
+      }
+    }
+  }
+
+  log = open_to_read(folder)
+  innings.history(log_file.read(log, 0, log_file.find_end(log)))
 }
 
 // Reads the whole log, and compares it with what reopening finds.

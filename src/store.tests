@@ -230,10 +230,10 @@ test "whoever has the checkpoints' lock, a ball is saved at once and the log is 
 
 // Holds the writer's lock for a while with a ball in the log, and then takes the ball back, as a
 // command does whose sync is slow and fails.
-fn write_and_take_back() {
+fn write_and_take_back(number: Size) {
   var log = open_to_write(game)
   end = log_file.find_end(log.file)
-  _ = log_file.append(edit log, end, Entry { number: end.size + 1, ball: wide })
+  _ = log_file.append(edit log, end, Entry { number, ball: wide })
   _ = tasks.sleep(2s)
   log.cut_to(end.size * entry_bytes)
 }
@@ -251,12 +251,28 @@ fn count_balls(reader: Reader) -> Size {
 test "a reader waits for a writer, so it never shows a ball that isn't saved in the end" {
   start_with_singles(2)
   reader = each(Reader.all)
-  (count, _) = tasks.all(() => {
-    _ = tasks.sleep(1s)
-    count_balls(reader)
-  }, write_and_take_back)
+  (count, _) = tasks.all(
+    () => {
+      _ = tasks.sleep(1s)
+      count_balls(reader)
+    },
+    () => write_and_take_back(3),
+  )
 
   expect count == 2
+}
+
+test "history waits for a writer, so it never shows a correction that isn't saved in the end" {
+  start_with_singles(2)
+  (corrections, _) = tasks.all(
+    () => {
+      _ = tasks.sleep(1s)
+      history(game)
+    },
+    () => write_and_take_back(1),
+  )
+
+  expect corrections.is_empty()
 }
 
 test "a writer waits for a reader, and another reader doesn't" {
@@ -452,13 +468,13 @@ test "no kill, disk error or power cut makes the log seem to have lost its end" 
 }
 
 // Each `pick` is taken modulo the number of things that there are to pick from.
+type Action = bowl(Ball) | amend(pick: u8, Ball)
+
 type Step =
-  | bowl(Ball)
+  | finish(Action)
   | bowl_five
-  | bowl_and_crash(Ball)
-  | amend(pick: u8, Ball)
-  | amend_and_crash(pick: u8, Ball)
-  | tear_amendment(pick: u8, Ball, written: TornSize)
+  | crash_after(Action)
+  | tear(Action, written: TornSize)
   | cut_checkpoints(size: u8)
   | restore_checkpoints(pick: u8)
 
@@ -490,29 +506,40 @@ fn expect_up_to_date(saved: Saved, balls: [Ball]) {
   expect saved_checkpoints().size == overs * checkpoint_bytes
 }
 
-fn take_step(step: Step, edit balls: List<Ball>, backups: [List<u8>]) {
+data Model { balls: List<Ball>, corrections: List<Correction> = [] }
+
+fn Model.carry_out(edit self, request: Request) {
+  match request {
+    :bowl(ball) => @balls.push(ball)
+    :amend(number, ball) => {
+      @corrections.push(:amended(number, ball, @balls[number - 1]))
+      @balls[number - 1] = ball
+    }
+  }
+}
+
+fn Model.request_for(self, action: Action) -> Request {
+  match action {
+    :bowl(ball) => :bowl(ball)
+    :amend(pick, ball) => :amend(Int(pick) % @balls.size + 1, ball)
+  }
+}
+
+fn take_step(step: Step, edit model: Model, backups: [List<u8>]) {
   match step {
-    :bowl(ball) => {
-      balls.push(ball)
-      expect_up_to_date(record(game, :bowl(ball)), balls)
+    :finish(action) => {
+      request = model.request_for(action)
+      model.carry_out(request)
+      expect_up_to_date(record(game, request), model.balls)
     }
-    :bowl_five => for _ in 0..5 { take_step(:bowl(single), edit balls, backups) }
-    :bowl_and_crash(ball) => {
-      balls.push(ball)
-      record_and_crash(:bowl(ball))
+    :bowl_five => for _ in 0..5 { take_step(:finish(:bowl(single)), edit model, backups) }
+    :crash_after(action) => {
+      request = model.request_for(action)
+      model.carry_out(request)
+      record_and_crash(request)
     }
-    :amend(pick, ball) => {
-      index = Int(pick) % balls.size
-      balls[index] = ball
-      expect_up_to_date(record(game, :amend(index + 1, ball)), balls)
-    }
-    :amend_and_crash(pick, ball) => {
-      index = Int(pick) % balls.size
-      balls[index] = ball
-      record_and_crash(:amend(index + 1, ball))
-    }
-    :tear_amendment(pick, ball, written) => {
-      record_and_crash(:amend(Int(pick) % balls.size + 1, ball))
+    :tear(action, written) => {
+      record_and_crash(model.request_for(action))
       log = io.open_to_write(log_path(game))
       log.resize(log.size() - entry_bytes + written)
     }
@@ -524,11 +551,11 @@ fn take_step(step: Step, edit balls: List<Ball>, backups: [List<u8>]) {
 
 test "the score matches a plain list of the balls, whatever is left on disk" (steps: List<Step>) {
   start_with_singles(11)
-  var balls = List.filled(11, single), backups = List<List<u8>>()
+  var model = Model { balls: List.filled(11, single) }, backups = List<List<u8>>()
   for step in steps {
     backups.push(saved_checkpoints())
-    take_step(step, edit balls, backups)
-    expect score(game) == Score { totals: model_totals(balls), warnings: Warnings {} }
-    expect list_balls(game) == balls
+    take_step(step, edit model, backups)
+    expect score(game) == Score { totals: model_totals(model.balls), warnings: Warnings {} }
+    expect list_balls(game) == model.balls and history(game) == model.corrections
   }
 }
