@@ -2,27 +2,32 @@
 // it. Nothing here uses a file.
 import ./scoring { Ball, Totals, is_score_of }
 
-// Says what the ball with this number was, counting every delivery from 1. The first entry for a
-// number records a new ball, and each later one amends it.
-pub data Entry { number: Size, ball: Ball }
+pub type Change =
+  | set(Ball)     // Records a new ball if it has the next number, and otherwise amends one.
+  | insert(Ball)  // The ball that had the number, and all later ones, move up by one.
+
+// `number` counts every delivery from 1, as the balls stood when the entry was logged.
+pub data Entry { number: Size, change: Change }
 
 // What an entry did, other than record a new ball. The number is the one its ball had at the time.
-pub type Correction = amended(number: Size, ball: Ball, was: Ball)
+pub type Correction =
+  | amended(number: Size, ball: Ball, was: Ball)
+  | inserted(number: Size, ball: Ball)
 
 // The totals at the end of an over. With its defaults, it stands for the start of the innings.
 //
 // The two positions in the log are the same until a checkpoint is rebuilt. Then the entries between
-// them are later balls, which have to be replayed, and amendments that it already includes.
+// them are later balls, which have to be replayed, and corrections that it already includes.
 pub data Checkpoint {
   totals: Totals = Totals {},
-  replay_from: Size = 0,  // The log's size just after the over's last ball was first recorded.
+  replay_from: Size = 0,  // Every ball after the over comes from an entry from here on.
   log_size: Size = 0,     // The log's size when the totals were worked out.
 }
 
 pub data NoSuchBall { number: Size }
 
-// A ball that the checkpoint includes was amended after the checkpoint was made. `number` is the
-// earliest such ball.
+// There has been a correction among the checkpoint's balls since it was made. `number` is the
+// lowest that such a correction had.
 pub data Stale { number: Size }
 
 // `replay_from` is kept in case an over turns out to end with this ball.
@@ -30,27 +35,30 @@ data Replayed { ball: Ball, replay_from: Size }
 
 pub type Innings {
   pub readonly base: Totals,  // The totals of the checkpoint that it was resumed from.
-  recent: List<Replayed>,     // The balls since then, as amended.
+  replay_from: Size,          // That checkpoint's.
+  recent: Deque<Replayed>,    // The balls since then. A Deque is quick to change near either end.
   log_size: Size,
 }
 
-// What a full replay means: the balls of a log, each as it was last amended.
+// What a full replay means: the balls of a log, as they stand after its last entry.
 pub spec fn balls_in(log: [Entry]) -> [Ball] {
   last = log.last() else return []
-  balls = balls_in(log[..log.size - 1])
-  if last.number == balls.size + 1 {
-    balls + [last.ball]
-  } else if 1 <= last.number <= balls.size {
-    balls.with_item_at(last.number - 1, last.ball)
-  } else {
-    balls
+  balls_after(balls_in(log[..log.size - 1]), last)
+}
+
+spec fn balls_after(balls: [Ball], entry: Entry) -> [Ball] {
+  if not has_place(entry, balls.size) { return balls }
+  at = entry.number - 1
+  match entry.change {
+    :set(ball) => if at == balls.size { balls + [ball] } else { balls.with_item_at(at, ball) }
+    :insert(ball) => balls[..at] + [ball] + balls[at..]
   }
 }
 
-// Whether the entry can come next: it's for an earlier ball or the next one.
-pub spec fn can_follow(entry: Entry, log: [Entry]) -> Bool {
-  1 <= entry.number <= balls_in(log).size + 1
-}
+// Whether the entry is for one of this many balls, or for the next one.
+spec fn has_place(entry: Entry, count: Int) -> Bool { 1 <= entry.number <= count + 1 }
+
+pub spec fn can_follow(entry: Entry, log: [Entry]) -> Bool { has_place(entry, balls_in(log).size) }
 
 pub spec fn is_in_order(log: [Entry]) -> Bool {
   every at, entry in log { can_follow(entry, log[..at]) }
@@ -58,8 +66,10 @@ pub spec fn is_in_order(log: [Entry]) -> Bool {
 
 // The correction that the entry makes to these balls, if it makes one.
 pub spec fn correction_to(balls: [Ball], entry: Entry) -> Correction? {
-  was = try balls.get(entry.number - 1)
-  some(:amended(entry.number, entry.ball, was))
+  match entry.change {
+    :set(ball) => some(:amended(entry.number, ball, try balls.get(entry.number - 1)))
+    :insert(ball) => some(:inserted(entry.number, ball))
+  }
 }
 
 // The corrections that went into `balls_in(log)`, oldest first.
@@ -75,38 +85,83 @@ pub spec fn is_score_so_far(totals: Totals, log: [Entry]) -> Bool {
   totals.balls <= balls_in(log).size and is_score_of(totals, balls_in(log)[..totals.balls])
 }
 
+// If `count` balls come before some place in the innings, how many did before this entry.
+spec fn count_without(entry: Entry, count: Int) -> Int {
+  if not (1 <= entry.number <= count) { return count }
+  match entry.change {
+    :set(_) => count
+    :insert(_) => count - 1
+  }
+}
+
+// Whether the place after the log's first `count` balls was the end of the innings when the log had
+// `from` entries. If so, the later balls can be worked out from the later entries alone.
+pub spec fn was_end_at(log: [Entry], count: Int, from: Int) -> Bool {
+  if log.size <= from or log.is_empty() { return from == log.size and count == balls_in(log).size }
+  was_end_at(log[..log.size - 1], count_without(log[log.size - 1], count), from)
+}
+
 // Whether the checkpoint was right when it was made. It may have gone stale since.
 pub spec fn was_made_from(checkpoint: Checkpoint, log: [Entry]) -> Bool {
   checkpoint.replay_from <= checkpoint.log_size <= log.size
-    and balls_in(log[..checkpoint.replay_from]).size == checkpoint.totals.balls
+    and was_end_at(log[..checkpoint.log_size], checkpoint.totals.balls, checkpoint.replay_from)
     and is_score_so_far(checkpoint.totals, log[..checkpoint.log_size])
 }
 
-// Whether one of the checkpoint's balls has been amended since it was made.
+// Whether there has been a correction among the checkpoint's balls since it was made.
 pub spec fn is_stale_in(checkpoint: Checkpoint, log: [Entry]) -> Bool {
   any at in checkpoint.log_size..log.size { 1 <= log[at].number <= checkpoint.totals.balls }
 }
 
-// Whether the innings has the log's balls from its checkpoint on, and knows where each began.
-spec fn has_recent_balls(innings: Innings, log: [Entry]) -> Bool {
-  skipped = innings.base.balls
+// Whether the innings has the log's balls after the first `skipped`, and knows where to replay from
+// after each.
+spec fn has_recent_balls(innings: Innings, skipped: Int, log: [Entry]) -> Bool {
   innings.log_size == log.size
+    and 0 <= skipped
     and skipped + innings.recent.size == balls_in(log).size
-    and every index, replayed in innings.recent {
-      replayed.ball == balls_in(log)[skipped + index]
-        and replayed.replay_from <= log.size
-        and balls_in(log[..replayed.replay_from]).size == skipped + index + 1
+    and was_end_at(log, skipped, innings.replay_from)
+    and every index in 0..innings.recent.size {
+      innings.recent[index].ball == balls_in(log)[skipped + index]
+        and was_end_at(log, skipped + index + 1, innings.recent[index].replay_from)
     }
 }
 
 // Whether the innings stands for the whole of this log.
 pub spec fn agrees_with(innings: Innings, log: [Entry]) -> Bool {
-  has_recent_balls(innings, log) and is_score_so_far(innings.base, log)
+  has_recent_balls(innings, innings.base.balls, log) and is_score_so_far(innings.base, log)
+}
+
+// For each of the entries from the checkpoint's `replay_from` on, how many balls came before the
+// end of its over just after that entry. The corrections that the checkpoint includes have
+// renumbered the later balls, so this works back from when it was made.
+fn balls_covered(checkpoint: Checkpoint, entries: [Entry]) -> List<Int> {
+  var covered = List.filled(entries.size, 0), count = Int(checkpoint.totals.balls)
+  for at, entry in reverse entries {
+    covered[at] = count
+    if checkpoint.replay_from + at < checkpoint.log_size and 1 <= entry.number <= count {
+      match entry.change {
+        :set(_) => {}
+        :insert(_) => count -= 1
+      }
+    }
+  }
+
+  covered
+}
+
+// The innings as far as the checkpoint, with none of the later balls.
+fn Innings.new(checkpoint: Checkpoint) -> Innings {
+  Innings {
+    base: checkpoint.totals,
+    replay_from: checkpoint.replay_from,
+    recent: Deque(),
+    log_size: checkpoint.replay_from,
+  }
 }
 
 // Rebuilds the innings from a checkpoint and the log's entries from its `replay_from` on.
 //
-// Whether the checkpoint is stale is decided by the log alone. So saving an amendment is all that
+// Whether the checkpoint is stale is decided by the log alone. So saving a correction is all that
 // it takes to invalidate checkpoints, and no crash can come between the two.
 pub fn resume(checkpoint: Checkpoint, entries: [Entry]) -> Innings {
   claim if succeeds { result.base == checkpoint.totals }
@@ -116,7 +171,7 @@ pub fn resume(checkpoint: Checkpoint, entries: [Entry]) -> Innings {
     }
   }
 
-  // A checkpoint is never used after one of its balls is amended, and isn't stale otherwise.
+  // A checkpoint is never used after a correction among its balls, and isn't stale otherwise.
   spec is_stale = any at, entry in entries {
     checkpoint.replay_from + at >= checkpoint.log_size
       and 1 <= entry.number <= checkpoint.totals.balls
@@ -138,17 +193,18 @@ pub fn resume(checkpoint: Checkpoint, entries: [Entry]) -> Innings {
     }
   }
 
-  var innings = Innings { base: checkpoint.totals, recent: [], log_size: checkpoint.replay_from }
+  covered = balls_covered(checkpoint, entries)
+  var innings = Innings(checkpoint)
   for at, entry in entries {
     invariant innings.base == checkpoint.totals and innings.log_size == checkpoint.replay_from + at
     invariant every log: List<Entry> {
       if was_made_from(checkpoint, log) and entries == log[checkpoint.replay_from..] {
-        has_recent_balls(innings, log[..innings.log_size])
+        has_recent_balls(innings, innings.base.balls, log[..innings.log_size])
           and is_score_so_far(innings.base, log[..max(innings.log_size, checkpoint.log_size)])
       }
     }
 
-    if 1 <= entry.number <= checkpoint.totals.balls {
+    if 1 <= entry.number <= covered[at] {
       if innings.log_size >= checkpoint.log_size {
         earliest = entries[at..].min_by(later => later.number) else panic("it has this entry")
         fail Stale { number: earliest.number }
@@ -156,7 +212,7 @@ pub fn resume(checkpoint: Checkpoint, entries: [Entry]) -> Innings {
 
       innings.log_size += 1
     } else {
-      innings.apply(entry)
+      innings.apply_after(covered[at], entry)
     }
   }
 
@@ -168,7 +224,7 @@ pub fn replay(entries: [Entry]) -> Innings {
   claim succeeds == is_in_order(entries)
   claim if succeeds { agrees_with(result, entries) and result.base == Totals {} }
 
-  var innings = Innings { base: Totals {}, recent: [], log_size: 0 }
+  var innings = Innings(Checkpoint {})
   for entry in entries { innings.apply(entry) }
   innings
 }
@@ -178,7 +234,7 @@ pub fn history(entries: [Entry]) -> List<Correction> {
   claim succeeds == is_in_order(entries)
   claim if succeeds { result == corrections_in(entries) }
 
-  var innings = replay([]), corrections = List<Correction>()
+  var innings = Innings(Checkpoint {}), corrections = List<Correction>()
   for entry in entries {
     if innings.correction_by(entry) is some(correction) { corrections.push(correction) }
     innings.apply(entry)
@@ -197,35 +253,54 @@ pub fn Innings.correction_by(self, entry: Entry) -> Correction? {
     }
   }
 
-  was = (try @recent.get(entry.number - @base.balls - 1)).ball
-  some(:amended(entry.number, entry.ball, was))
+  was = @recent.get(entry.number - @base.balls - 1)?.ball
+  match entry.change {
+    :set(ball) => some(:amended(entry.number, ball, try was))
+    :insert(ball) => some(:inserted(entry.number, ball))
+  }
 }
 
 // Applies the log's next entry, which has to be for a ball that comes after the checkpoint.
 pub fn Innings.apply(edit self, entry: Entry) {
-  claim succeeds == (@base.balls < entry.number <= @base.balls + old @recent.size + 1)
+  claim succeeds
+    == (@base.balls < entry.number and has_place(entry, @base.balls + old @recent.size))
   claim @base == old @base
   claim if succeeds { @log_size == old @log_size + 1 } else { self == old self }
-  claim every log: List<Entry> {
-    if succeeds and has_recent_balls(old self, log) { has_recent_balls(self, log + [entry]) }
-  }
-
   claim every log: List<Entry> {
     if succeeds and agrees_with(old self, log) { agrees_with(self, log + [entry]) }
   }
 
-  index = entry.number - @base.balls - 1
+  @apply_after(@base.balls, entry)
+}
+
+// The same, for an entry from a time when `skipped` balls came before the recent ones.
+fn Innings.apply_after(edit self, skipped: Int, entry: Entry) {
+  claim succeeds == (skipped < entry.number and has_place(entry, skipped + old @recent.size))
+  claim @base == old @base and @replay_from == old @replay_from
+  claim if succeeds { @log_size == old @log_size + 1 } else { self == old self }
+  claim every log: List<Entry> {
+    if succeeds and has_recent_balls(old self, skipped, log) {
+      has_recent_balls(self, skipped, log + [entry])
+    }
+  }
+
+  index = entry.number - skipped - 1
   if not (0 <= index <= @recent.size) { fail NoSuchBall { number: entry.number } }
 
   @log_size += 1
-  if index == @recent.size {
-    @recent.push(Replayed { ball: entry.ball, replay_from: @log_size })
-  } else {
-    @recent[index].ball = entry.ball
+  match entry.change {
+    :set(ball) | :insert(ball) if index == @recent.size =>
+      @recent.push_back(Replayed { ball, replay_from: @log_size })
+    :set(ball) => @recent[index].ball = ball
+    :insert(ball) => {
+      // The balls after it are those that came after the ball before it.
+      replay_from = if index == 0 { @replay_from } else { @recent[index - 1].replay_from }
+      @recent.insert(index, Replayed { ball, replay_from })
+    }
   }
 }
 
-// The balls since the checkpoint, as amended.
+// The balls since the checkpoint, as they now stand.
 pub fn Innings.replayed_balls(self) -> List<Ball> {
   claim every log: List<Entry> {
     if agrees_with(self, log) { result == balls_in(log)[@base.balls..] }
@@ -305,13 +380,26 @@ pub proof fn checkpoint_outlasts_entries(checkpoint: Checkpoint, log: [Entry], a
   claim was_made_from(checkpoint, log + added)
 }
 
-// An entry sets its own ball, and never loses or changes another.
-pub proof fn entry_changes_only_its_ball(log: [Entry], entry: Entry) {
+// A new ball or an amendment sets its own ball, and never loses or changes another.
+pub proof fn entry_changes_only_its_ball(log: [Entry], number: Size, ball: Ball) {
+  spec entry = Entry { number, change: :set(ball) }
+
   require can_follow(entry, log)
 
-  claim balls_in(log + [entry]).size == max(balls_in(log).size, entry.number)
-  claim balls_in(log + [entry])[entry.number - 1] == entry.ball
-  claim every index, ball in balls_in(log) {
-    index == entry.number - 1 or balls_in(log + [entry])[index] == ball
+  claim balls_in(log + [entry]).size == max(balls_in(log).size, number)
+  claim balls_in(log + [entry])[number - 1] == ball
+  claim every index, other in balls_in(log) {
+    index == number - 1 or balls_in(log + [entry])[index] == other
+  }
+}
+
+// An insertion adds its own ball, and never loses, repeats, changes or reorders another.
+pub proof fn insertion_keeps_other_balls(log: [Entry], number: Size, ball: Ball) {
+  require 1 <= number <= balls_in(log).size + 1
+
+  spec balls = balls_in(log + [Entry { number, change: :insert(ball) }])
+  claim balls.size == balls_in(log).size + 1 and balls[number - 1] == ball
+  claim every index, other in balls_in(log) {
+    other == balls[if index + 1 < number { index } else { index + 1 }]
   }
 }

@@ -3,7 +3,7 @@ import ./scoring { Ball }
 
 with Fs, Disk, FileInfo, FileControl = FakeDisk.new()
 
-fn entry(number: Size) -> Entry { Entry { number, ball: Ball { runs: 4 } } }
+fn entry(number: Size) -> Entry { Entry { number, change: :set(Ball { runs: 4 }) } }
 
 fn add(numbers: [Size]) {
   var log = io.open_appender("log")

@@ -88,6 +88,7 @@ fn describe(found: store.Report) -> Text {
 fn describe_correction(correction: Correction) -> Text {
   match correction {
     :amended(number, ball, was) => "amended ball {number}: {ball.summary()} (was {was.summary()})\n"
+    :inserted(number, ball) => "inserted ball {number}: {ball.summary()}\n"
   }
 }
 

@@ -1,12 +1,13 @@
 // The bytes of the records on disk. Each kind has a fixed size, so that any record can be found
 // without reading the ones before it. Numbers are little-endian.
 import crc
-import ./innings { Checkpoint, Entry }
+import ./innings { Change, Checkpoint, Entry }
 import ./scoring { Ball, Kind, Totals }
 
 const checksum_bytes = 4
 
-// The ball's number (8), its runs (2), its kind (1), whether a batter was out (1) and a checksum.
+// The ball's number (8), its runs (2), a code for the change and the ball's kind (1), whether a
+// batter was out (1) and a checksum.
 pub const entry_bytes = 16
 
 // Four totals and two positions in the log (8 each), the log's checksum (4) and its own checksum.
@@ -49,28 +50,37 @@ pub fn unseal(record: [u8], previous: u32) -> [u8]? {
   if crc.crc32(previous, body) == checksum_of(record) { body } else { none }
 }
 
-table code_of(kind: Kind) -> u8 {
-  :legal   => 'L'
-  :wide    => 'W'
-  :no_ball => 'N'
+fn code_of(change: Change) -> u8 {
+  match change {
+    :set(Ball { kind: :legal, .. }) => 'L'
+    :set(Ball { kind: :wide, .. }) => 'W'
+    :set(Ball { kind: :no_ball, .. }) => 'N'
+    :insert(Ball { kind: :legal, .. }) => 'l'
+    :insert(Ball { kind: :wide, .. }) => 'w'
+    :insert(Ball { kind: :no_ball, .. }) => 'n'
+  }
 }
 
 table kind_of(code: u8) -> Kind? {
-  'L'  => some(:legal)
-  'W'  => some(:wide)
-  'N'  => some(:no_ball)
-  else => none
+  'L' or 'l' => some(:legal)
+  'W' or 'w' => some(:wide)
+  'N' or 'n' => some(:no_ball)
+  else       => none
 }
 
 pub fn encode_entry(entry: Entry) -> List<u8> {
   claim result.size + checksum_bytes == entry_bytes
   claim decode_entry(result) == entry
 
+  ball = match entry.change {
+    :set(given) | :insert(given) => given
+  }
+
   var body = List<u8>()
   body.put_le64(u64(entry.number))
-  body.put_le16(entry.ball.runs)
-  body.push(code_of(entry.ball.kind))
-  body.push(if entry.ball.is_out { 1 } else { 0 })
+  body.put_le16(ball.runs)
+  body.push(code_of(entry.change))
+  body.push(if ball.is_out { 1 } else { 0 })
   body
 }
 
@@ -78,7 +88,8 @@ pub fn decode_entry(body: [u8]) -> Entry? {
   [_, _, _, _, _, _, _, _, _, _, code, out] = body else return none
   if out > 1 { return none }
   ball = Ball { runs: try body.le16(8), kind: try kind_of(code), is_out: out == 1 }
-  Entry { number: try size_at(body, 0), ball }
+  change: Change = if code is 'a'..='z' { :insert(ball) } else { :set(ball) }
+  Entry { number: try size_at(body, 0), change }
 }
 
 fn size_at(body: [u8], at: Int) -> Size? { Size.of(try body.le64(at)) }

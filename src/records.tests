@@ -2,9 +2,15 @@ import sim
 
 // Logs that are already on disk depend on these bytes.
 test "the layout of an entry" {
-  entry = Entry { number: 258, ball: Ball { runs: 5, kind: :wide, is_out: true } }
+  entry = Entry { number: 258, change: :set(Ball { runs: 5, kind: :wide, is_out: true }) }
   expect encode_entry(entry) == [2, 1, 0, 0, 0, 0, 0, 0, 5, 0, 'W', 1]
   expect seal("123456789".bytes, 0) == concat(["123456789", [0x26, 0x39, 0xf4, 0xcb]])
+}
+
+test "the layout of an insertion" {
+  (kind, code) = each<(Kind, u8)>((:legal, 'l'), (:wide, 'w'), (:no_ball, 'n'))
+  entry = Entry { number: 258, change: :insert(Ball { runs: 5, kind, is_out: true }) }
+  expect encode_entry(entry) == [2, 1, 0, 0, 0, 0, 0, 0, 5, 0, code, 1]
 }
 
 test "a sealed entry reads back, but not with a byte changed" (entry: Entry, previous: u32) {
@@ -17,7 +23,7 @@ test "a sealed entry reads back, but not with a byte changed" (entry: Entry, pre
 }
 
 test "an entry with an unknown kind, wicket or number isn't read" {
-  var body = encode_entry(Entry { number: 1, ball: Ball { runs: 0 } })
+  var body = encode_entry(Entry { number: 1, change: :set(Ball { runs: 0 }) })
   body[each(7, 10, 11)] = 2
   expect decode_entry(body) is none
 }

@@ -475,8 +475,8 @@ spec fn is_allowed(request: Request, log: [Entry]) -> Bool {
 // Whether the entry says just what was asked for.
 spec fn is_entry_for(entry: Entry, request: Request) -> Bool {
   match request {
-    :bowl(ball) => entry.ball == ball
-    :amend(number, ball) => entry.number == number and entry.ball == ball
+    :bowl(ball) => entry.change == :set(ball)
+    :amend(number, ball) => entry.number == number and entry.change == :set(ball)
   }
 }
 
@@ -490,10 +490,10 @@ spec fn is_next_entry_for(entry: Entry, request: Request, log: [Entry]) -> Bool 
 // The entry that carries out the request in an innings of `count` balls.
 fn Request.entry(self, count: Size) -> Entry {
   match self {
-    :bowl(ball) => Entry { number: count + 1, ball }
+    :bowl(ball) => Entry { number: count + 1, change: :set(ball) }
     :amend(number, ball) => {
       if not (1 <= number <= count) { fail Refusal.not_bowled(number) }
-      Entry { number, ball }
+      Entry { number, change: :set(ball) }
     }
   }
 }

@@ -233,7 +233,7 @@ test "whoever has the checkpoints' lock, a ball is saved at once and the log is 
 fn write_and_take_back(number: Size) {
   var log = open_to_write(game)
   end = log_file.find_end(log.file)
-  _ = log_file.append(edit log, end, Entry { number, ball: wide })
+  _ = log_file.append(edit log, end, Entry { number, change: :set(wide) })
   _ = tasks.sleep(2s)
   log.cut_to(end.size * entry_bytes)
 }
@@ -401,7 +401,9 @@ fn start_with_log_of_singles(count: Int) {
   start(game)
   var bytes = List<u8>(), checksum = u32(0)
   for number in 1..=count {
-    bytes.append(records.seal(records.encode_entry(Entry { number, ball: single }), checksum))
+    bytes.append(
+      records.seal(records.encode_entry(Entry { number, change: :set(single) }), checksum)
+    )
     checksum = records.checksum_of(bytes)
   }
 
