@@ -20,13 +20,14 @@ claim before log_file.find_end(log) {
 data Options { folder: cli.File, command: Command }
 
 type Command =
-  | start                         // begin a new innings
-  | ball(Delivery)                // record the next ball
-  | amend(number: Int, Delivery)  // replace the ball that has this number
-  | score                         // print the score
-  | balls                         // list the balls, as amended
-  | history                       // list the corrections, oldest first
-  | check                         // read the whole log, and compare it with the checkpoints' score
+  | start                          // begin a new innings
+  | ball(Delivery)                 // record the next ball
+  | amend(number: Int, Delivery)   // replace the ball that has this number
+  | insert(number: Int, Delivery)  // put in a missed ball, moving the later ones up
+  | score                          // print the score
+  | balls                          // list the balls, as corrected
+  | history                        // list the corrections, oldest first
+  | check                          // read the whole log, and compare it with the checkpoints' score
 
 data Delivery {
   runs: u16,      // all the runs that the ball added, including any penalty
@@ -100,12 +101,16 @@ fn run(folder: Path, command: Command) -> Text {
     at == folder and match command {
       :ball(delivery) => request == :bowl(delivery.ball())
       :amend(number, delivery) => request == :amend(number, delivery.ball())
+      :insert(number, delivery) => request == :insert(number, delivery.ball())
       :start | :score | :balls | :history | :check => false
     }
   }
 
   claim store.record.calls.size <= 1
-  claim if command is :ball(_) | :amend(_, _) { succeeds == (store.record returned _) }
+  claim if command is :ball(_) | :amend(_, _) | :insert(_, _) {
+    succeeds == (store.record returned _)
+  }
+
   claim before store.start(at) { at == folder and command is :start }
   claim if succeeds and command is :score {
     any store.score(at) returned score { at == folder and result == "{score.totals.summary()}\n" }
@@ -123,6 +128,8 @@ fn run(folder: Path, command: Command) -> Text {
     :ball(delivery) => acknowledge("saved", store.record(folder, :bowl(delivery.ball())))
     :amend(number, delivery) =>
       acknowledge("amended", store.record(folder, :amend(number, delivery.ball())))
+    :insert(number, delivery) =>
+      acknowledge("inserted", store.record(folder, :insert(number, delivery.ball())))
     :score => {
       score = store.score(folder)
       warn(score.warnings)
@@ -159,6 +166,7 @@ fn main() -> u8 {
       store.Refusal(:name_taken(name)) =>
         report(:refused, "that folder has something called {name}, and an innings needs the name")
       store.Refusal(:not_bowled(number)) => report(:refused, "there's no ball {number} to amend")
+      store.Refusal(:no_place(number)) => report(:refused, "there's no place for a ball {number}")
       store.LostEnd(lost) => report(:damaged, describe_loss(lost))
       store.WrongCheckpoint(wrong) =>
         report(:damaged, "the checkpoint after over {wrong.over} doesn't agree with the log")

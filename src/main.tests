@@ -93,11 +93,56 @@ test "only a ball that has been bowled can be amended" {
   })
 }
 
+test "an inserted ball moves the later ones up, and can be amended like any other" {
+  with_singles(5, () => {
+    expect scorer("insert 2 4") == "inserted ball 2: 9/0 in 1.0 overs (6 balls)\n"
+    expect scorer("check").ends_with("replays 0 balls from the checkpoint after over 1\n")
+    expect scorer("insert 7 0 --out") == "inserted ball 7: 9/1 in 1.1 overs (7 balls)\n"
+    expect scorer("insert 1 2 --wide") == "inserted ball 1: 11/1 in 1.1 overs (8 balls)\n"
+    expect scorer("amend 3 5 --no-ball") == "amended ball 3: 12/1 in 1.0 overs (8 balls)\n"
+    expect scorer("ball 6") == "saved ball 9: 18/1 in 1.1 overs (9 balls)\n"
+    expect scorer("balls") == """
+      ball 1 (0.1): 2 runs, wide
+      ball 2 (0.1): 1 run
+      ball 3 (0.2): 5 runs, no-ball
+      ball 4 (0.2): 1 run
+      ball 5 (0.3): 1 run
+      ball 6 (0.4): 1 run
+      ball 7 (0.5): 1 run
+      ball 8 (0.6): 0 runs, out
+      ball 9 (1.1): 6 runs
+
+      """
+
+    expect scorer("history") == """
+      inserted ball 2: 4 runs
+      inserted ball 7: 0 runs, out
+      inserted ball 1: 2 runs, wide
+      amended ball 3: 5 runs, no-ball (was 4 runs)
+
+      """
+  })
+}
+
+test "a ball can be inserted only from 1 to one past the last" {
+  count = each(0, 6)
+  with_singles(count, () => {
+    before = (contents(log), read_file_bytes(checkpoints))
+    for number in [Int.min_value(), -1, 0, count + 2, Int.max_value()] {
+      expect run_command("game insert {number} 4")
+        == failure(1, "there's no place for a ball {number}")
+    }
+
+    expect (contents(log), read_file_bytes(checkpoints)) == before
+    expect scorer("insert {count + 1} 4").starts_with("inserted ball {count + 1}: {count + 4}/0")
+  })
+}
+
 test "an innings has to be started, and only once" {
   with_singles(1, () => {
     expect run_command("game start") == failure(1, "there's already an innings there")
     expect scorer("score") == "1/0 in 0.1 overs (1 ball)\n"
-    for command in ["gmae score", "gmae history", "gmae ball 1", ". ball 1"] {
+    for command in ["gmae score", "gmae history", "gmae ball 1", "gmae insert 1 1", ". ball 1"] {
       expect run_command(command) == failure(1, "no innings has been started there")
     }
   })
@@ -117,6 +162,7 @@ test "a ball that makes no sense is refused" {
   with_singles(0, () => {
     for ball in ["", "-1", "four", "65536", "0 --wide", "0 --no-ball", "1 --wide --no-ball"] {
       expect run_command("game ball {ball}").exit_code == 2
+      expect run_command("game insert 1 {ball}").exit_code == 2
     }
 
     expect scorer("ball 65535") == "saved ball 1: 65535/0 in 0.1 overs (1 ball)\n"
@@ -162,8 +208,8 @@ test "a damaged log is reported by each command that needs that part, and left a
     var damaged = contents(log)
     damaged[2 * 16 + 8] = 6
     write_file(log, damaged)
-    for command in ["game check", "game balls", "game history", "game amend 1 4"] {
-      expect run_command(command) == failure(4, "the log is damaged at entry 3")
+    for command in ["check", "balls", "history", "amend 1 4", "insert 6 4"] {
+      expect run_command("game {command}") == failure(4, "the log is damaged at entry 3")
     }
 
     expect contents(log) == damaged
@@ -183,7 +229,7 @@ test "an entry that has a good checksum but makes no sense is damage, even if it
     body[at] = byte
     damaged = concat([good[..32], records.seal(body, records.checksum_of(good[..32]))])
     write_file(log, damaged)
-    for command in ["score", "balls", "history", "check", "ball 4", "amend 1 4"] {
+    for command in ["score", "balls", "history", "check", "ball 4", "amend 1 4", "insert 1 4"] {
       expect run_command("game {command}") == failure(4, message)
     }
 
@@ -250,7 +296,8 @@ fn run_on(log_bytes: [u8], checkpoint_bytes: [u8], command: Str) -> CommandResul
 
 test "whatever the log has lost, it's reported just when the last intact checkpoint shows it" {
   // The 15th entry, and the number of entries that each over's checkpoint is then made from.
-  (fifteenth, first, second) = each(("ball 1", 6, 12), ("amend 1 4", 15, 15), ("amend 8 4", 6, 15))
+  (fifteenth, first, second) =
+    each(("ball 1", 6, 12), ("amend 1 4", 15, 15), ("amend 8 4", 6, 15), ("insert 8 4", 6, 15))
   with_singles(14, () => {
     _ = scorer(fifteenth)
     (whole, both) = (contents(log), contents(checkpoints))
@@ -276,7 +323,7 @@ test "whatever the log has lost, it's reported just when the last intact checkpo
           expect run_on(cut, left, command) == run_on(cut, [], command)
         }
 
-        for command in ["score", "ball 4", "amend 1 2"] {
+        for command in ["score", "ball 4", "amend 1 2", "insert 2 3"] {
           stdout = run_on(cut, [], command).stdout
           expect run_on(cut, left, command) == CommandResult { stdout, stderr }
           if command != "score" { expect scorer("check").starts_with("ok: ") }
@@ -357,6 +404,7 @@ test "whichever file call fails, the checkpoints stop only check, and no loss pa
     ("score", "8/0 in 1.2 overs (8 balls)\n"),
     ("ball 4", "saved ball 9: 12/0 in 1.3 overs (9 balls)\n"),
     ("amend 7 4", "amended ball 7: 11/0 in 1.2 overs (8 balls)\n"),
+    ("insert 7 4", "inserted ball 7: 12/0 in 1.3 overs (9 balls)\n"),
     ("check", ""),
   )
   with_singles(12, () => {
@@ -389,7 +437,7 @@ test "whichever file call fails, the checkpoints stop only check, and no loss pa
 test "a log that can't be read is a file error" {
   with_singles(7, () => {
     main_host().edit_disk(disk => { disk.denied = [log] })
-    for command in ["score", "balls", "history", "check", "ball 4", "amend 7 4"] {
+    for command in ["score", "balls", "history", "check", "ball 4", "amend 7 4", "insert 7 4"] {
       expect_file_error(command, log)
     }
   })
@@ -466,6 +514,12 @@ test "an amendment is saved completely or not at all" {
   with_singles(count, () => check_crashes("game amend {amendment}"))
 }
 
+test "an insertion is saved completely or not at all" {
+  // These move the end of an over, and finish one.
+  (count, insertion) = each((7, "1 4"), (11, "8 4"))
+  with_singles(count, () => check_crashes("game insert {insertion}"))
+}
+
 test "a ball is saved completely or not at all over a torn entry and stale checkpoints" {
   with_singles(12, () => {
     stale = contents(checkpoints)
@@ -531,6 +585,7 @@ table Concurrent | arguments: Str {
   four           | "game ball 4"
   wide           | "game ball 1 --wide --out"
   amend          | "game amend 2 3 --no-ball"
+  insert         | "game insert 2 6"
   score          | "game score"
 }
 

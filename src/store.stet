@@ -9,9 +9,14 @@ import ./records { StoredCheckpoint }
 import ./scoring { Ball, Totals, is_score_of }
 
 // What the scorer asks to have saved.
-pub type Request = bowl(Ball) | amend(number: Int, Ball)
+pub type Request = bowl(Ball) | amend(number: Int, Ball) | insert(number: Int, Ball)
 
-pub type Refusal = not_started | already_started | name_taken(name: Text) | not_bowled(number: Int)
+pub type Refusal =
+  | not_started
+  | already_started
+  | name_taken(name: Text)
+  | not_bowled(number: Int)
+  | no_place(number: Int)
 
 // The log has `entries`, but the last intact checkpoint was made from `checkpointed`, which is
 // more. No checkpoint is written until its entries are on the disk, so a crash can't do this.
@@ -460,15 +465,16 @@ pub fn check(folder: Path) -> Report {
 fn Request.corrected(self) -> Int? {
   match self {
     :bowl(_) => none
-    :amend(number, _) => number
+    :amend(number, _) | :insert(number, _) => number
   }
 }
 
-// Whether the innings has a place for it. Only a ball that has been bowled can be amended.
+// Whether the innings has a place for it.
 spec fn is_allowed(request: Request, log: [Entry]) -> Bool {
   match request {
     :bowl(_) => true
     :amend(number, _) => 1 <= number <= balls_in(log).size
+    :insert(number, _) => 1 <= number <= balls_in(log).size + 1
   }
 }
 
@@ -477,6 +483,7 @@ spec fn is_entry_for(entry: Entry, request: Request) -> Bool {
   match request {
     :bowl(ball) => entry.change == :set(ball)
     :amend(number, ball) => entry.number == number and entry.change == :set(ball)
+    :insert(number, ball) => entry.number == number and entry.change == :insert(ball)
   }
 }
 
@@ -494,6 +501,10 @@ fn Request.entry(self, count: Size) -> Entry {
     :amend(number, ball) => {
       if not (1 <= number <= count) { fail Refusal.not_bowled(number) }
       Entry { number, change: :set(ball) }
+    }
+    :insert(number, ball) => {
+      if not (1 <= number <= count + 1) { fail Refusal.no_place(number) }
+      Entry { number, change: :insert(ball) }
     }
   }
 }
@@ -557,9 +568,8 @@ pub fn record(folder: Path, request: Request) -> Saved {
   // Nothing is read afterward, so `files` below is what the folder held before the entry was added.
   claim after log_file.append(_, _, _) returned _ { log_file.has_read_nothing() }
 
-  // A new ball gets the next number, only a ball that has been bowled can be amended, and the
-  // totals are those of a full replay, with a warning of any loss. Nothing else is refused, short
-  // of a file error.
+  // A request is carried out only if the innings has a place for it, and the totals are those of a
+  // full replay, with a warning of any loss. Nothing else is refused, short of a file error.
   claim every files: Files {
     if folder_holds(folder, files) {
       if succeeds {

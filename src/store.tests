@@ -69,6 +69,18 @@ test "after a crash that follows an amendment, the last checkpoint before its ba
   expect score(game).totals == Totals { balls: 21, legal_balls: 20, runs: 25, wickets: 0 }
 }
 
+test "after a crash that follows an insertion, the last checkpoint before its ball is used" {
+  start_with_singles(18)
+  number = each(1, 6, 7, 12, 13, 18, 19)
+  record_and_crash(:insert(number, Ball { runs: 4 }))
+  expect reopen().base.balls == (number - 1) / 6 * 6
+
+  var balls = List.filled(18, single)
+  balls.insert(number - 1, Ball { runs: 4 })
+  expect score(game).totals == model_totals(balls)
+  expect_up_to_date(record(game, :bowl(single)), balls + [single])
+}
+
 // Counts the reads that `score` makes of more than one record.
 fn long_reads_to_score() -> Int {
   before = Disk.read_at.calls.size
@@ -120,6 +132,7 @@ test "the checkpoints that a command wrote survive a power cut" {
     (11, :bowl(single), 2),
     (13, :amend(1, wide), 2),
     (12, :amend(8, wide), 1),
+    (11, :insert(1, single), 2),
   )
   start_with_singles(count)
   _ = record(game, request)
@@ -456,8 +469,12 @@ test "whatever befalls two commands in a row, the next ball and its score surviv
 
 test "no kill, disk error or power cut makes the log seem to have lost its end" {
   // These create the file of checkpoints, add to it and rebuild it.
-  (count, request) =
-    each<(Int, Request)>((5, :bowl(single)), (11, :bowl(single)), (13, :amend(1, single)))
+  (count, request) = each<(Int, Request)>(
+    (5, :bowl(single)),
+    (11, :bowl(single)),
+    (13, :amend(1, single)),
+    (11, :insert(1, single)),
+  )
   start_with_singles(count)
   var disk = Disk.at_snapshot()
   disk.garbles_torn_writes = true
@@ -470,7 +487,7 @@ test "no kill, disk error or power cut makes the log seem to have lost its end" 
 }
 
 // Each `pick` is taken modulo the number of things that there are to pick from.
-type Action = bowl(Ball) | amend(pick: u8, Ball)
+type Action = bowl(Ball) | amend(pick: u8, Ball) | insert(pick: u8, Ball)
 
 type Step =
   | finish(Action)
@@ -517,6 +534,10 @@ fn Model.carry_out(edit self, request: Request) {
       @corrections.push(:amended(number, ball, @balls[number - 1]))
       @balls[number - 1] = ball
     }
+    :insert(number, ball) => {
+      @corrections.push(:inserted(number, ball))
+      @balls.insert(number - 1, ball)
+    }
   }
 }
 
@@ -524,6 +545,7 @@ fn Model.request_for(self, action: Action) -> Request {
   match action {
     :bowl(ball) => :bowl(ball)
     :amend(pick, ball) => :amend(Int(pick) % @balls.size + 1, ball)
+    :insert(pick, ball) => :insert(Int(pick) % (@balls.size + 1) + 1, ball)
   }
 }
 
