@@ -5,6 +5,7 @@ import ./scoring { Ball, Totals, is_score_of }
 pub type Change =
   | set(Ball)     // Records a new ball if it has the next number, and otherwise amends one.
   | insert(Ball)  // The ball that had the number, and all later ones, move up by one.
+  | remove        // The later balls move down by one.
 
 // `number` counts every delivery from 1, as the balls stood when the entry was logged.
 pub data Entry { number: Size, change: Change }
@@ -13,6 +14,7 @@ pub data Entry { number: Size, change: Change }
 pub type Correction =
   | amended(number: Size, ball: Ball, was: Ball)
   | inserted(number: Size, ball: Ball)
+  | removed(number: Size, was: Ball)
 
 // The totals at the end of an over. With its defaults, it stands for the start of the innings.
 //
@@ -52,11 +54,14 @@ spec fn balls_after(balls: [Ball], entry: Entry) -> [Ball] {
   match entry.change {
     :set(ball) => if at == balls.size { balls + [ball] } else { balls.with_item_at(at, ball) }
     :insert(ball) => balls[..at] + [ball] + balls[at..]
+    :remove => balls[..at] + balls[at + 1..]
   }
 }
 
-// Whether the entry is for one of this many balls, or for the next one.
-spec fn has_place(entry: Entry, count: Int) -> Bool { 1 <= entry.number <= count + 1 }
+// Whether the entry is for one of this many balls, or adds the next one.
+spec fn has_place(entry: Entry, count: Int) -> Bool {
+  1 <= entry.number <= count or (entry.number == count + 1 and entry.change is not :remove)
+}
 
 pub spec fn can_follow(entry: Entry, log: [Entry]) -> Bool { has_place(entry, balls_in(log).size) }
 
@@ -69,6 +74,7 @@ pub spec fn correction_to(balls: [Ball], entry: Entry) -> Correction? {
   match entry.change {
     :set(ball) => some(:amended(entry.number, ball, try balls.get(entry.number - 1)))
     :insert(ball) => some(:inserted(entry.number, ball))
+    :remove => some(:removed(entry.number, try balls.get(entry.number - 1)))
   }
 }
 
@@ -91,6 +97,7 @@ spec fn count_without(entry: Entry, count: Int) -> Int {
   match entry.change {
     :set(_) => count
     :insert(_) => count - 1
+    :remove => count + 1
   }
 }
 
@@ -142,6 +149,7 @@ fn balls_covered(checkpoint: Checkpoint, entries: [Entry]) -> List<Int> {
       match entry.change {
         :set(_) => {}
         :insert(_) => count -= 1
+        :remove => count += 1
       }
     }
   }
@@ -257,6 +265,7 @@ pub fn Innings.correction_by(self, entry: Entry) -> Correction? {
   match entry.change {
     :set(ball) => some(:amended(entry.number, ball, try was))
     :insert(ball) => some(:inserted(entry.number, ball))
+    :remove => some(:removed(entry.number, try was))
   }
 }
 
@@ -285,7 +294,8 @@ fn Innings.apply_after(edit self, skipped: Int, entry: Entry) {
   }
 
   index = entry.number - skipped - 1
-  if not (0 <= index <= @recent.size) { fail NoSuchBall { number: entry.number } }
+  places = if entry.change is :remove { @recent.size } else { @recent.size + 1 }
+  if not (0 <= index < places) { fail NoSuchBall { number: entry.number } }
 
   @log_size += 1
   match entry.change {
@@ -297,6 +307,7 @@ fn Innings.apply_after(edit self, skipped: Int, entry: Entry) {
       replay_from = if index == 0 { @replay_from } else { @recent[index - 1].replay_from }
       @recent.insert(index, Replayed { ball, replay_from })
     }
+    :remove => @recent.remove(index)
   }
 }
 
@@ -401,5 +412,30 @@ pub proof fn insertion_keeps_other_balls(log: [Entry], number: Size, ball: Ball)
   claim balls.size == balls_in(log).size + 1 and balls[number - 1] == ball
   claim every index, other in balls_in(log) {
     other == balls[if index + 1 < number { index } else { index + 1 }]
+  }
+}
+
+// A removal takes out its own ball, and never loses, repeats, changes or reorders another.
+pub proof fn removal_keeps_other_balls(log: [Entry], number: Size) {
+  require 1 <= number <= balls_in(log).size
+
+  spec balls = balls_in(log + [Entry { number, change: :remove }])
+  claim balls.size == balls_in(log).size - 1
+  claim every index, other in balls {
+    other == balls_in(log)[if index + 1 < number { index } else { index + 1 }]
+  }
+}
+
+// The history hides no change. An entry that it leaves out only added a ball at the end, and of any
+// other, it says enough to put the balls back as they were.
+pub proof fn correction_can_be_undone(log: [Entry], entry: Entry) {
+  require can_follow(entry, log)
+
+  spec balls = balls_in(log + [entry])
+  claim balls_in(log) == match correction_to(balls_in(log), entry) {
+    none => balls[..balls.size - 1]
+    some(:amended(number, _, was)) => balls.with_item_at(number - 1, was)
+    some(:inserted(number, _)) => balls.without(number - 1)
+    some(:removed(number, was)) => balls[..number - 1] + [was] + balls[number - 1..]
   }
 }

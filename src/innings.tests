@@ -83,13 +83,38 @@ test "a checkpoint that includes an insertion finds the later balls under their 
   expect runs_of(resume_in(log, rebuilt)) == [5, 3, 1, 1]
 }
 
+fn removal(number: Size) -> Entry { Entry { number, change: :remove } }
+
+test "a removal moves the later balls down, and frees the last number for a new ball" {
+  log = singles(2) + [wide(3), removal(1), single(3)]
+  expect runs_of(replay(log)) == [1, 5, 1]
+  expect history(log) == [:removed(1, Ball { runs: 1 })]
+  expect replay(log + [removal(each(0, 4))]) fails NoSuchBall { .. }
+}
+
+test "a removal makes stale just the checkpoints that include its ball" {
+  [checkpoint] = replay(singles(7)).new_checkpoints() else panic("there's one over")
+  expect resume_in(singles(7) + [removal(6)], checkpoint) fails Stale { number: 6 }
+  expect runs_of(resume_in(singles(7) + [removal(7)], checkpoint)) == []
+}
+
+test "a checkpoint that includes a removal finds the later balls under their old numbers" {
+  log = singles(8) + [wide(9), removal(1), removal(7), single(8)]
+  totals = Totals { balls: 6, legal_balls: 6, runs: 6, wickets: 0 }
+  rebuilt = Checkpoint { totals, replay_from: 7, log_size: 12 }
+  expect replay(log).new_checkpoints() == [rebuilt]
+  expect runs_of(resume_in(log, rebuilt)) == [5, 1]
+}
+
 // Makes a log in which each entry has a place. Each pick counts back from the end, where it's
 // likely to meet the last over.
 fn log_of(picks: [(u8, Change)]) -> List<Entry> {
   var log = singles(11)
   for (pick, change) in picks {
-    places = replay(log).ball_count() + 1
-    log.push(Entry { number: places - Int(pick) % places, change })
+    places = replay(log).ball_count() + if change is :remove { 0 } else { 1 }
+    if places > 0 {
+      log.push(Entry { number: places - Int(pick) % places, change })
+    }
   }
 
   log

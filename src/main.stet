@@ -90,6 +90,7 @@ fn describe_correction(correction: Correction) -> Text {
   match correction {
     :amended(number, ball, was) => "amended ball {number}: {ball.summary()} (was {was.summary()})\n"
     :inserted(number, ball) => "inserted ball {number}: {ball.summary()}\n"
+    :removed(number, was) => "removed ball {number}: {was.summary()}\n"
   }
 }
 

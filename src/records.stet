@@ -58,6 +58,7 @@ fn code_of(change: Change) -> u8 {
     :insert(Ball { kind: :legal, .. }) => 'l'
     :insert(Ball { kind: :wide, .. }) => 'w'
     :insert(Ball { kind: :no_ball, .. }) => 'n'
+    :remove => 'R'
   }
 }
 
@@ -74,6 +75,7 @@ pub fn encode_entry(entry: Entry) -> List<u8> {
 
   ball = match entry.change {
     :set(given) | :insert(given) => given
+    :remove => Ball { runs: 0 }
   }
 
   var body = List<u8>()
@@ -86,10 +88,12 @@ pub fn encode_entry(entry: Entry) -> List<u8> {
 
 pub fn decode_entry(body: [u8]) -> Entry? {
   [_, _, _, _, _, _, _, _, _, _, code, out] = body else return none
+  number = try size_at(body, 0)
+  if body[8..] == [0, 0, 'R', 0] { return Entry { number, change: :remove } }
   if out > 1 { return none }
   ball = Ball { runs: try body.le16(8), kind: try kind_of(code), is_out: out == 1 }
   change: Change = if code is 'a'..='z' { :insert(ball) } else { :set(ball) }
-  Entry { number: try size_at(body, 0), change }
+  Entry { number, change }
 }
 
 fn size_at(body: [u8], at: Int) -> Size? { Size.of(try body.le64(at)) }

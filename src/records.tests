@@ -13,6 +13,13 @@ test "the layout of an insertion" {
   expect encode_entry(entry) == [2, 1, 0, 0, 0, 0, 0, 0, 5, 0, code, 1]
 }
 
+test "the layout of a removal, which has no runs or wicket" {
+  var body = encode_entry(Entry { number: 258, change: :remove })
+  expect body == [2, 1, 0, 0, 0, 0, 0, 0, 0, 0, 'R', 0]
+  body[each(8, 9, 11)] = 1
+  expect decode_entry(body) is none
+}
+
 test "a sealed entry reads back, but not with a byte changed" (entry: Entry, previous: u32) {
   var record = seal(encode_entry(entry), previous)
   expect unseal(record, previous) is some(body) and decode_entry(body) == entry
