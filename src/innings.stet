@@ -16,6 +16,9 @@ pub type Correction =
   | inserted(number: Size, ball: Ball)
   | removed(number: Size, was: Ball)
 
+// How many corrections there have been of each kind.
+pub data Tally { amendments: Size = 0, insertions: Size = 0, removals: Size = 0 }
+
 // The totals at the end of an over. With its defaults, it stands for the start of the innings.
 //
 // The two positions in the log are the same until a checkpoint is rebuilt. Then the entries between
@@ -84,6 +87,12 @@ pub spec fn corrections_in(log: [Entry]) -> [Correction] {
   earlier = log[..log.size - 1]
   correction = correction_to(balls_in(earlier), last) else return corrections_in(earlier)
   corrections_in(earlier) + [correction]
+}
+
+pub spec fn is_tally_of(tally: Tally, corrections: [Correction]) -> Bool {
+  tally.amendments == corrections.count(correction => correction is :amended(_, _, _))
+    and tally.insertions == corrections.count(correction => correction is :inserted(_, _))
+    and tally.removals == corrections.count(correction => correction is :removed(_, _))
 }
 
 // Whether the totals are those of the first balls of the log, however many they cover.
@@ -249,6 +258,29 @@ pub fn history(entries: [Entry]) -> List<Correction> {
   }
 
   corrections
+}
+
+// Counts what `history` would list, without replaying the balls.
+pub fn count_corrections(entries: [Entry]) -> Tally {
+  claim if is_in_order(entries) { is_tally_of(result, corrections_in(entries)) }
+
+  var tally = Tally {}, balls = 0
+  for entry in entries {
+    match entry.change {
+      :set(_) if entry.number > balls => balls += 1
+      :set(_) => tally.amendments += 1
+      :insert(_) => {
+        tally.insertions += 1
+        balls += 1
+      }
+      :remove => {
+        tally.removals += 1
+        balls -= 1
+      }
+    }
+  }
+
+  tally
 }
 
 pub fn Innings.ball_count(self) -> Size { @base.balls + @recent.size }

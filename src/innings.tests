@@ -137,3 +137,12 @@ test "any checkpoint is stale, or gives the balls and checkpoints of a full repl
     }
   }
 }
+
+test "the tally counts what the history lists" (picks: List<(u8, Change)>) {
+  corrections = history(log_of(picks))
+  expect count_corrections(log_of(picks)) == Tally {
+    amendments: corrections.count(correction => correction is :amended(_, _, _)),
+    insertions: corrections.count(correction => correction is :inserted(_, _)),
+    removals: corrections.count(correction => correction is :removed(_, _)),
+  }
+}

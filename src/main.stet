@@ -75,12 +75,21 @@ fn acknowledge(verb: Str, saved: store.Saved) -> Text {
   "{verb} ball {saved.number}: {saved.totals.summary()}\n"
 }
 
+fn describe_tally(tally: innings.Tally) -> Text {
+  amendments = counted(tally.amendments, "amendment")
+  if tally.insertions == 0 and tally.removals == 0 { return amendments }
+  "{amendments}, {counted(tally.insertions, "insertion")} and {counted(tally.removals, "removal")}"
+}
+
+expect describe_tally(innings.Tally { amendments: 1, removals: 2 })
+  == "1 amendment, 0 insertions and 2 removals"
+
 fn describe(found: store.Report) -> Text {
   overs = found.checkpoint.overs()
   from = if overs == 0 { "the start" } else { "the checkpoint after over {overs}" }
   replayed = found.totals.balls - found.checkpoint.balls
   """
-    ok: {found.totals.summary()}, with {counted(found.amendments, "amendment")}
+    ok: {found.totals.summary()}, with {describe_tally(found.corrections)}
     reopening replays {counted(replayed, "ball")} from {from}
 
     """

@@ -96,7 +96,12 @@ test "only a ball that has been bowled can be amended" {
 test "an inserted ball moves the later ones up, and can be amended like any other" {
   with_singles(5, () => {
     expect scorer("insert 2 4") == "inserted ball 2: 9/0 in 1.0 overs (6 balls)\n"
-    expect scorer("check").ends_with("replays 0 balls from the checkpoint after over 1\n")
+    expect scorer("check") == """
+      ok: 9/0 in 1.0 overs (6 balls), with 0 amendments, 1 insertion and 0 removals
+      reopening replays 0 balls from the checkpoint after over 1
+
+      """
+
     expect scorer("insert 7 0 --out") == "inserted ball 7: 9/1 in 1.1 overs (7 balls)\n"
     expect scorer("insert 1 2 --wide") == "inserted ball 1: 11/1 in 1.1 overs (8 balls)\n"
     expect scorer("amend 3 5 --no-ball") == "amended ball 3: 12/1 in 1.0 overs (8 balls)\n"

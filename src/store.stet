@@ -3,7 +3,9 @@
 // lock on the log covers the whole folder.
 import io
 import ./checkpoint_file { Unreadable }
-import ./innings { Checkpoint, Correction, Entry, Innings, agrees_with, balls_in, is_in_order }
+import ./innings {
+  Checkpoint, Correction, Entry, Innings, Tally, agrees_with, balls_in, is_in_order,
+}
 import ./log_file
 import ./records { StoredCheckpoint }
 import ./scoring { Ball, Totals, is_score_of }
@@ -38,7 +40,7 @@ pub data Saved {
 }
 
 // `checkpoint` has the totals that reopening starts from.
-pub data Report { totals: Totals, amendments: Size, checkpoint: Totals }
+pub data Report { totals: Totals, corrections: Tally, checkpoint: Totals }
 
 // A checkpoint that passed for good doesn't lead to the totals of a full replay.
 pub data WrongCheckpoint { over: Size }
@@ -419,6 +421,10 @@ pub fn history(folder: Path) -> List<Correction> {
   innings.history(log_file.read(log, 0, log_file.find_end(log)))
 }
 
+fn add_up(entries: [Entry]) -> (Totals, Tally) {
+  (innings.replay(entries).totals(), innings.count_corrections(entries))
+}
+
 // Reads the whole log, and compares it with what reopening finds.
 pub fn check(folder: Path) -> Report {
   claim never uses files except [files.read, io.File.lock]
@@ -426,7 +432,7 @@ pub fn check(folder: Path) -> Report {
     if folder_holds(folder, files) {
       if succeeds {
         is_score_of(result.totals, balls_in(files.log))
-          and result.amendments == files.log.size - balls_in(files.log).size
+          and innings.is_tally_of(result.corrections, innings.corrections_in(files.log))
       } else {
         fails io.Error
           or fails Unreadable
@@ -455,10 +461,10 @@ pub fn check(folder: Path) -> Report {
 
   if lost_end is some(lost) { fail lost }
 
-  totals = replay_all(log, end).totals()
+  (totals, corrections) = add_up(log_file.read(log, 0, end))
   recovered = recover(folder, log, end)
   if recovered.totals() != totals { fail WrongCheckpoint { over: recovered.base.overs() } }
-  Report { totals, amendments: end.size - totals.balls, checkpoint: recovered.base }
+  Report { totals, corrections, checkpoint: recovered.base }
 }
 
 // The number of the ball that's to be corrected, or none for a new ball.
