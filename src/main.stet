@@ -24,6 +24,7 @@ type Command =
   | ball(Delivery)                 // record the next ball
   | amend(number: Int, Delivery)   // replace the ball that has this number
   | insert(number: Int, Delivery)  // put in a missed ball, moving the later ones up
+  | remove(number: Int)            // take out a ball, moving the later ones down
   | score                          // print the score
   | balls                          // list the balls, as corrected
   | history                        // list the corrections, oldest first
@@ -66,13 +67,21 @@ fn warn(warnings: store.Warnings) {
   }
 }
 
-fn acknowledge(verb: Str, saved: store.Saved) -> Text {
+fn acknowledge(saved: store.Saved) -> Text {
   warn(saved.warnings)
   if saved.checkpoint_error is some(e) {
-    Log.line("scorer: the ball is saved, but the checkpoints couldn't be updated: {e}")
+    what = if saved.correction is some(:removed(_, _)) { "removal" } else { "ball" }
+    Log.line("scorer: the {what} is saved, but the checkpoints couldn't be updated: {e}")
   }
 
-  "{verb} ball {saved.number}: {saved.totals.summary()}\n"
+  done = match saved.correction {
+    none => "saved ball {saved.number}"
+    some(:amended(number, _, _)) => "amended ball {number}"
+    some(:inserted(number, _)) => "inserted ball {number}"
+    some(:removed(number, was)) => "removed ball {number} ({was.summary()})"
+  }
+
+  "{done}: {saved.totals.summary()}\n"
 }
 
 fn describe_tally(tally: innings.Tally) -> Text {
@@ -112,12 +121,13 @@ fn run(folder: Path, command: Command) -> Text {
       :ball(delivery) => request == :bowl(delivery.ball())
       :amend(number, delivery) => request == :amend(number, delivery.ball())
       :insert(number, delivery) => request == :insert(number, delivery.ball())
+      :remove(number) => request == :remove(number)
       :start | :score | :balls | :history | :check => false
     }
   }
 
   claim store.record.calls.size <= 1
-  claim if command is :ball(_) | :amend(_, _) | :insert(_, _) {
+  claim if command is :ball(_) | :amend(_, _) | :insert(_, _) | :remove(_) {
     succeeds == (store.record returned _)
   }
 
@@ -135,11 +145,10 @@ fn run(folder: Path, command: Command) -> Text {
       store.start(folder)
       "started a new innings\n"
     }
-    :ball(delivery) => acknowledge("saved", store.record(folder, :bowl(delivery.ball())))
-    :amend(number, delivery) =>
-      acknowledge("amended", store.record(folder, :amend(number, delivery.ball())))
-    :insert(number, delivery) =>
-      acknowledge("inserted", store.record(folder, :insert(number, delivery.ball())))
+    :ball(delivery) => acknowledge(store.record(folder, :bowl(delivery.ball())))
+    :amend(number, delivery) => acknowledge(store.record(folder, :amend(number, delivery.ball())))
+    :insert(number, delivery) => acknowledge(store.record(folder, :insert(number, delivery.ball())))
+    :remove(number) => acknowledge(store.record(folder, :remove(number)))
     :score => {
       score = store.score(folder)
       warn(score.warnings)
@@ -177,6 +186,8 @@ fn main() -> u8 {
         report(:refused, "that folder has something called {name}, and an innings needs the name")
       store.Refusal(:not_bowled(number)) => report(:refused, "there's no ball {number} to amend")
       store.Refusal(:no_place(number)) => report(:refused, "there's no place for a ball {number}")
+      store.Refusal(:nothing_to_remove(number)) =>
+        report(:refused, "there's no ball {number} to remove")
       store.LostEnd(lost) => report(:damaged, describe_loss(lost))
       store.WrongCheckpoint(wrong) =>
         report(:damaged, "the checkpoint after over {wrong.over} doesn't agree with the log")

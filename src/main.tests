@@ -143,11 +143,50 @@ test "a ball can be inserted only from 1 to one past the last" {
   })
 }
 
+test "a removal says what the ball was as last amended, and can leave an over unfinished" {
+  with_singles(6, () => {
+    _ = scorer("amend 6 2 --out")
+    expect scorer("remove 6") == "removed ball 6 (2 runs, out): 5/0 in 0.5 overs (5 balls)\n"
+    expect contents(checkpoints).is_empty()
+    expect scorer("ball 3 --wide") == "saved ball 6: 8/0 in 0.5 overs (6 balls)\n"
+    expect scorer("remove 1") == "removed ball 1 (1 run): 7/0 in 0.4 overs (5 balls)\n"
+    expect scorer("balls").ends_with("ball 4 (0.4): 1 run\nball 5 (0.5): 3 runs, wide\n")
+    expect scorer("check") == """
+      ok: 7/0 in 0.4 overs (5 balls), with 1 amendment, 0 insertions and 2 removals
+      reopening replays 5 balls from the start
+
+      """
+  })
+}
+
+test "removing the only ball leaves a started innings" {
+  with_singles(1, () => {
+    expect scorer("remove 1") == "removed ball 1 (1 run): 0/0 in 0.0 overs (0 balls)\n"
+    expect scorer("balls") == "" and scorer("history") == "removed ball 1: 1 run\n"
+    expect run_command("game remove 1") == failure(1, "there's no ball 1 to remove")
+    expect run_command("game start") == failure(1, "there's already an innings there")
+    expect scorer("ball 4") == "saved ball 1: 4/0 in 0.1 overs (1 ball)\n"
+  })
+}
+
+test "only a ball that's there can be removed" {
+  with_singles(6, () => {
+    before = (contents(log), contents(checkpoints))
+    for number in [Int.min_value(), -1, 0, 7, Int.max_value()] {
+      expect run_command("game remove {number}") == failure(1, "there's no ball {number} to remove")
+    }
+
+    expect (contents(log), contents(checkpoints)) == before
+  })
+}
+
 test "an innings has to be started, and only once" {
   with_singles(1, () => {
     expect run_command("game start") == failure(1, "there's already an innings there")
     expect scorer("score") == "1/0 in 0.1 overs (1 ball)\n"
-    for command in ["gmae score", "gmae history", "gmae ball 1", "gmae insert 1 1", ". ball 1"] {
+    for command in [
+      "gmae score", "gmae history", "gmae ball 1", "gmae insert 1 1", "gmae remove 1", ". ball 1",
+    ] {
       expect run_command(command) == failure(1, "no innings has been started there")
     }
   })
@@ -213,7 +252,7 @@ test "a damaged log is reported by each command that needs that part, and left a
     var damaged = contents(log)
     damaged[2 * 16 + 8] = 6
     write_file(log, damaged)
-    for command in ["check", "balls", "history", "amend 1 4", "insert 6 4"] {
+    for command in ["check", "balls", "history", "amend 1 4", "insert 6 4", "remove 6"] {
       expect run_command("game {command}") == failure(4, "the log is damaged at entry 3")
     }
 
@@ -234,7 +273,9 @@ test "an entry that has a good checksum but makes no sense is damage, even if it
     body[at] = byte
     damaged = concat([good[..32], records.seal(body, records.checksum_of(good[..32]))])
     write_file(log, damaged)
-    for command in ["score", "balls", "history", "check", "ball 4", "amend 1 4", "insert 1 4"] {
+    for command in [
+      "score", "balls", "history", "check", "ball 4", "amend 1 4", "insert 1 4", "remove 1",
+    ] {
       expect run_command("game {command}") == failure(4, message)
     }
 
@@ -276,6 +317,45 @@ test "a log that's cut short is reported, until a ball replaces its checkpoints"
   })
 }
 
+test "each command goes by the numbers as they now stand, and history by those at the time" {
+  with_one_over(() => {
+    expect scorer("insert 3 1 --wide") == "inserted ball 3: 375/3 in 1.0 overs (7 balls)\n"
+    expect scorer("amend 4 3") == "amended ball 4: 376/3 in 1.0 overs (7 balls)\n"
+    expect scorer("remove 1") == "removed ball 1 (67 runs, out): 309/2 in 0.5 overs (6 balls)\n"
+    expect run_command("game insert 8 4") == failure(1, "there's no place for a ball 8")
+    expect scorer("balls") == """
+      ball 1 (0.1): 66 runs
+      ball 2 (0.2): 1 run, wide
+      ball 3 (0.2): 3 runs
+      ball 4 (0.3): 64 runs, out
+      ball 5 (0.4): 66 runs, out
+      ball 6 (0.5): 109 runs
+
+      """
+
+    expect scorer("history") == """
+      inserted ball 3: 1 run, wide
+      amended ball 4: 3 runs (was 2 runs)
+      removed ball 1: 67 runs, out
+
+      """
+
+    expect scorer("check") == """
+      ok: 309/2 in 0.5 overs (6 balls), with 1 amendment, 1 insertion and 1 removal
+      reopening replays 6 balls from the start
+
+      """
+  })
+}
+
+test "a removal reports a log that's cut short" {
+  with_one_over(() => {
+    cut_log(4 * 16)
+    stdout = "removed ball 4 (64 runs, out): 135/1 in 0.3 overs (3 balls)\n"
+    expect run_command("game remove 4") == CommandResult { stdout, stderr: lost_end(4, 6) }
+  })
+}
+
 test "a bad last entry is reported just if a checkpoint was made from it" {
   with_one_over(() => {
     var bytes = contents(log)
@@ -301,8 +381,13 @@ fn run_on(log_bytes: [u8], checkpoint_bytes: [u8], command: Str) -> CommandResul
 
 test "whatever the log has lost, it's reported just when the last intact checkpoint shows it" {
   // The 15th entry, and the number of entries that each over's checkpoint is then made from.
-  (fifteenth, first, second) =
-    each(("ball 1", 6, 12), ("amend 1 4", 15, 15), ("amend 8 4", 6, 15), ("insert 8 4", 6, 15))
+  (fifteenth, first, second) = each(
+    ("ball 1", 6, 12),
+    ("amend 1 4", 15, 15),
+    ("amend 8 4", 6, 15),
+    ("insert 8 4", 6, 15),
+    ("remove 8", 6, 15),
+  )
   with_singles(14, () => {
     _ = scorer(fifteenth)
     (whole, both) = (contents(log), contents(checkpoints))
@@ -328,7 +413,7 @@ test "whatever the log has lost, it's reported just when the last intact checkpo
           expect run_on(cut, left, command) == run_on(cut, [], command)
         }
 
-        for command in ["score", "ball 4", "amend 1 2", "insert 2 3"] {
+        for command in ["score", "ball 4", "amend 1 2", "insert 2 3", "remove 1"] {
           stdout = run_on(cut, [], command).stdout
           expect run_on(cut, left, command) == CommandResult { stdout, stderr }
           if command != "score" { expect scorer("check").starts_with("ok: ") }
@@ -404,12 +489,22 @@ test "whatever is in the checkpoints' place, scoring goes on with a warning" {
   })
 }
 
+test "whatever is in the checkpoints' place, a ball can be inserted and removed" {
+  with_singles(6, () => {
+    replace_checkpoints(each(Obstacle.all))
+    expect warned("insert 2 4") == "inserted ball 2: 10/0 in 1.1 overs (7 balls)\n"
+    expect warned("remove 1") == "removed ball 1 (1 run): 9/0 in 1.0 overs (6 balls)\n"
+    expect scorer("history") == "inserted ball 2: 4 runs\nremoved ball 1: 1 run\n"
+  })
+}
+
 test "whichever file call fails, the checkpoints stop only check, and no loss passes in silence" {
   (command, stdout) = each(
     ("score", "8/0 in 1.2 overs (8 balls)\n"),
     ("ball 4", "saved ball 9: 12/0 in 1.3 overs (9 balls)\n"),
     ("amend 7 4", "amended ball 7: 11/0 in 1.2 overs (8 balls)\n"),
     ("insert 7 4", "inserted ball 7: 12/0 in 1.3 overs (9 balls)\n"),
+    ("remove 7", "removed ball 7 (1 run): 7/0 in 1.1 overs (7 balls)\n"),
     ("check", ""),
   )
   with_singles(12, () => {
@@ -442,7 +537,9 @@ test "whichever file call fails, the checkpoints stop only check, and no loss pa
 test "a log that can't be read is a file error" {
   with_singles(7, () => {
     main_host().edit_disk(disk => { disk.denied = [log] })
-    for command in ["score", "balls", "history", "check", "ball 4", "amend 7 4", "insert 7 4"] {
+    for command in [
+      "score", "balls", "history", "check", "ball 4", "amend 7 4", "insert 7 4", "remove 7",
+    ] {
       expect_file_error(command, log)
     }
   })
@@ -478,6 +575,16 @@ test "a ball is acknowledged if only its checkpoint can't be saved" {
     main_host().edit_disk(disk => { disk.free_bytes = 1 << 20 })
     _ = scorer("ball 1")
     expect scorer("check").ends_with("replays 1 ball from the checkpoint after over 1\n")
+  })
+}
+
+test "a removal is acknowledged as one if only its checkpoint can't be saved" {
+  with_singles(7, () => {
+    remove_file(checkpoints)
+    main_host().edit_disk(disk => { disk.free_bytes = 16 })
+    outcome = run_command("game remove 1")
+    expect outcome.exit_code == 0 and outcome.stdout.starts_with("removed ball 1 (1 run): 6/0")
+    expect outcome.stderr.starts_with("scorer: the removal is saved, but the checkpoints couldn't")
   })
 }
 
@@ -523,6 +630,12 @@ test "an insertion is saved completely or not at all" {
   // These move the end of an over, and finish one.
   (count, insertion) = each((7, "1 4"), (11, "8 4"))
   with_singles(count, () => check_crashes("game insert {insertion}"))
+}
+
+test "a removal is saved completely or not at all" {
+  // These move the end of an over, and leave one unfinished.
+  (count, number) = each((7, 1), (12, 8))
+  with_singles(count, () => check_crashes("game remove {number}"))
 }
 
 test "a ball is saved completely or not at all over a torn entry and stale checkpoints" {
@@ -590,13 +703,20 @@ table Concurrent | arguments: Str {
   four           | "game ball 4"
   wide           | "game ball 1 --wide --out"
   amend          | "game amend 2 3 --no-ball"
-  insert         | "game insert 2 6"
   score          | "game score"
 }
 
 test "two commands at once act as if one ran after the other" {
   (first, second) = (each(Concurrent.all), each(Concurrent.all))
   with_singles(5, () => check_concurrent(first.arguments, second.arguments, reads: ["game score"]))
+}
+
+test "an insertion or a removal and another command at once act as if one ran after the other" {
+  first = each("game insert 2 6", "game remove 5")
+  second = each("ball 4", "amend 5 3 --no-ball", "insert 6 2", "remove 5", "score", "history")
+  with_singles(5, () => {
+    check_concurrent(first, "game {second}", reads: ["game score", "game history"])
+  })
 }
 
 test "two commands at once still take turns when the log has to be copied first" {

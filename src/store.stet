@@ -11,7 +11,11 @@ import ./records { StoredCheckpoint }
 import ./scoring { Ball, Totals, is_score_of }
 
 // What the scorer asks to have saved.
-pub type Request = bowl(Ball) | amend(number: Int, Ball) | insert(number: Int, Ball)
+pub type Request =
+  | bowl(Ball)
+  | amend(number: Int, Ball)
+  | insert(number: Int, Ball)
+  | remove(number: Int)
 
 pub type Refusal =
   | not_started
@@ -19,6 +23,7 @@ pub type Refusal =
   | name_taken(name: Text)
   | not_bowled(number: Int)
   | no_place(number: Int)
+  | nothing_to_remove(number: Int)
 
 // The log has `entries`, but the last intact checkpoint was made from `checkpointed`, which is
 // more. No checkpoint is written until its entries are on the disk, so a crash can't do this.
@@ -30,10 +35,11 @@ pub data Warnings { lost_end: LostEnd? = none, unreadable: io.Error? = none }
 
 pub data Score { totals: Totals, warnings: Warnings }
 
-// What the scorer is told once a ball is safe on disk. If the checkpoints couldn't be brought up to
-// date, the next ball or correction tries again.
+// What the scorer is told once an entry is safe on disk. If the checkpoints couldn't be brought up
+// to date, the next ball or correction tries again.
 pub data Saved {
   number: Size,
+  correction: Correction?,  // This is none for a new ball.
   totals: Totals,
   warnings: Warnings,
   checkpoint_error: io.Error? = none,
@@ -471,7 +477,7 @@ pub fn check(folder: Path) -> Report {
 fn Request.corrected(self) -> Int? {
   match self {
     :bowl(_) => none
-    :amend(number, _) | :insert(number, _) => number
+    :amend(number, _) | :insert(number, _) | :remove(number) => number
   }
 }
 
@@ -479,7 +485,7 @@ fn Request.corrected(self) -> Int? {
 spec fn is_allowed(request: Request, log: [Entry]) -> Bool {
   match request {
     :bowl(_) => true
-    :amend(number, _) => 1 <= number <= balls_in(log).size
+    :amend(number, _) | :remove(number) => 1 <= number <= balls_in(log).size
     :insert(number, _) => 1 <= number <= balls_in(log).size + 1
   }
 }
@@ -490,6 +496,7 @@ spec fn is_entry_for(entry: Entry, request: Request) -> Bool {
     :bowl(ball) => entry.change == :set(ball)
     :amend(number, ball) => entry.number == number and entry.change == :set(ball)
     :insert(number, ball) => entry.number == number and entry.change == :insert(ball)
+    :remove(number) => entry.number == number and entry.change is :remove
   }
 }
 
@@ -511,6 +518,10 @@ fn Request.entry(self, count: Size) -> Entry {
     :insert(number, ball) => {
       if not (1 <= number <= count + 1) { fail Refusal.no_place(number) }
       Entry { number, change: :insert(ball) }
+    }
+    :remove(number) => {
+      if not (1 <= number <= count) { fail Refusal.nothing_to_remove(number) }
+      Entry { number, change: :remove }
     }
   }
 }
@@ -556,7 +567,7 @@ pub fn record(folder: Path, request: Request) -> Saved {
       or log_file.append failed _
   }
 
-  // Once the ball is saved, it waits for no lock, so nothing can hold up the acknowledgment.
+  // Once the entry is saved, it waits for no lock, so nothing can hold up the acknowledgment.
   claim before io.open_appender(_, _, wait, _) { wait == 0s }
   claim before io.File.lock(_, _, _) { log_file.append never called }
 
@@ -582,6 +593,7 @@ pub fn record(folder: Path, request: Request) -> Saved {
         warns_of_loss(result.warnings, files) and any log_file.append(_, _, entry) returned _ {
           is_next_entry_for(entry, request, files.log)
             and result.number == entry.number
+            and result.correction == innings.correction_to(balls_in(files.log), entry)
             and is_score_of(result.totals, balls_in(files.log + [entry]))
         }
       } else {
@@ -622,13 +634,14 @@ pub fn record(folder: Path, request: Request) -> Saved {
   end = log_file.find_end(log.file)
   var (current, warnings) = recover_with_warnings(folder, log.file, end, request.corrected())
   entry = request.entry(current.ball_count())
+  correction = current.correction_by(entry)
   current.apply(entry)
   _ = io.open_to_write(mark_path(folder), durable: false)
   new_end = log_file.append(edit log, end, entry)
 
-  // The ball is now saved. A failure from here on would have the scorer enter it twice.
+  // The entry is now saved. A failure from here on would have the scorer enter it twice.
   io.remove(mark_path(folder), durable: false) catch _ {}  // If it stays, it only costs a copy.
-  var saved = Saved { number: entry.number, totals: current.totals(), warnings }
+  var saved = Saved { number: entry.number, correction, totals: current.totals(), warnings }
   prove every files: Files {
     if folder_holds(folder, files) { warns_of_loss(saved.warnings, files) }
   }

@@ -81,6 +81,28 @@ test "after a crash that follows an insertion, the last checkpoint before its ba
   expect_up_to_date(record(game, :bowl(single)), balls + [single])
 }
 
+test "after a crash that follows a removal, the last checkpoint before its ball is used" {
+  start_with_singles(18)
+  _ = record(game, :bowl(Ball { runs: 4 }))
+  number = each(1, 6, 7, 12, 13, 18, 19)
+  record_and_crash(:remove(number))
+  expect reopen().base.balls == (number - 1) / 6 * 6
+
+  balls = List.filled(17, single) + [if number == 19 { single } else { Ball { runs: 4 } }]
+  expect score(game) == Score { totals: model_totals(balls), warnings: Warnings {} }
+  expect_up_to_date(record(game, :bowl(single)), balls + [single])
+}
+
+test "after corrections near the start, reopening doesn't read the earlier overs" {
+  start_with_singles(20)
+  for request in [Request.insert(1, single), :remove(3), :insert(2, wide)] {
+    _ = record(game, request)
+  }
+
+  for position in 0..17 { flip_byte(log_path(game), position * entry_bytes) }
+  expect score(game).totals.runs == 25 and reopen().replayed_balls().size == 2
+}
+
 // Counts the reads that `score` makes of more than one record.
 fn long_reads_to_score() -> Int {
   before = Disk.read_at.calls.size
@@ -133,6 +155,7 @@ test "the checkpoints that a command wrote survive a power cut" {
     (13, :amend(1, wide), 2),
     (12, :amend(8, wide), 1),
     (11, :insert(1, single), 2),
+    (12, :remove(8), 1),
   )
   start_with_singles(count)
   _ = record(game, request)
@@ -370,6 +393,7 @@ test "however the log goes, each command that was waiting is refused and changes
   start_with_singles(7)
   if each(false, true) { io.save(mark_path(game), []) }
   (departure, is_shared) = (each(Departure.all), each(false, true))
+  correction = each<Request>(:amend(1, wide), :insert(1, wide), :remove(1))
 
   (files, _) = tasks.all(
     () => {
@@ -383,9 +407,7 @@ test "however the log goes, each command that was waiting is refused and changes
       _ = tasks.sleep(1s)
       _ = tasks.all(
         () => { expect record(game, :bowl(single)) fails Refusal.not_started },
-        () => {
-          expect record(game, :amend(1, wide)) fails Refusal.not_started
-        },
+        () => { expect record(game, correction) fails Refusal.not_started },
         () => {
           if not is_shared { expect score(game) fails Refusal.not_started }
         },
@@ -473,6 +495,7 @@ test "no kill, disk error or power cut makes the log seem to have lost its end" 
     (5, :bowl(single)),
     (11, :bowl(single)),
     (13, :amend(1, single)),
+    (12, :remove(1)),
     (11, :insert(1, single)),
   )
   start_with_singles(count)
@@ -487,7 +510,7 @@ test "no kill, disk error or power cut makes the log seem to have lost its end" 
 }
 
 // Each `pick` is taken modulo the number of things that there are to pick from.
-type Action = bowl(Ball) | amend(pick: u8, Ball) | insert(pick: u8, Ball)
+type Action = bowl(Ball) | amend(pick: u8, Ball) | insert(pick: u8, Ball) | remove(pick: u8)
 
 type Step =
   | finish(Action)
@@ -538,14 +561,17 @@ fn Model.carry_out(edit self, request: Request) {
       @corrections.push(:inserted(number, ball))
       @balls.insert(number - 1, ball)
     }
+    :remove(number) => @corrections.push(:removed(number, @balls.remove(number - 1)))
   }
 }
 
 fn Model.request_for(self, action: Action) -> Request {
   match action {
     :bowl(ball) => :bowl(ball)
+    :amend(_, _) | :remove(_) if @balls.is_empty() => :bowl(single)
     :amend(pick, ball) => :amend(Int(pick) % @balls.size + 1, ball)
     :insert(pick, ball) => :insert(Int(pick) % (@balls.size + 1) + 1, ball)
+    :remove(pick) => :remove(Int(pick) % @balls.size + 1)
   }
 }
 
