@@ -24,24 +24,39 @@ def score_of(balls):
     return f"{runs}/{wickets} in {legal // 6}.{legal % 6} overs ({len(balls)} {noun})\n"
 
 
+def words_for(ball):
+    runs, flags = ball
+    return ", ".join([f"{runs} run" + "s" * (runs != 1), *(flag[2:] for flag in flags)])
+
+
 def test_kills():
     rng = random.Random(1)
     run("killed", "start")
-    balls, delay = [], 0.005
-    for step in range(1, 501):
-        # No two commands have the same runs, so the score shows whether this one took effect.
+    balls, history, delay = [], "", 0.005
+    for step in range(1, 701):
+        # No two balls have the same runs, so the score shows whether this command took effect.
         flags = rng.choice([[], [], [], [], ["--out"], ["--wide"], ["--no-ball", "--out"]])
         changed = list(balls)
-        if balls and rng.random() < 0.3:
-            index = rng.randrange(len(balls))
-            changed[index] = (step, flags)
-            command = ["amend", str(index + 1)]
+        ball, delivery = (step, flags), [str(step), *flags]
+        verb = rng.choice(["ball", "ball", "amend", "insert", "remove"]) if balls else "ball"
+        index = rng.randrange(len(balls) + (verb in ("ball", "insert")))
+        number = str(index + 1)
+        if verb == "amend":
+            changed[index] = ball
+            command = [verb, number, *delivery]
+            line = f"amended ball {number}: {words_for(ball)} (was {words_for(balls[index])})\n"
+        elif verb == "insert":
+            changed.insert(index, ball)
+            command = [verb, number, *delivery]
+            line = f"inserted ball {number}: {words_for(ball)}\n"
+        elif verb == "remove":
+            command = [verb, number]
+            line = f"removed ball {number}: {words_for(changed.pop(index))}\n"
         else:
-            changed.append((step, flags))
-            command = ["ball"]
+            changed.append(ball)
+            command, line = [verb, *delivery], ""
 
-        process = subprocess.Popen(
-            [PROGRAM, "killed", *command, str(step), *flags], stdout=subprocess.PIPE)
+        process = subprocess.Popen([PROGRAM, "killed", *command], stdout=subprocess.PIPE)
         time.sleep(delay * rng.uniform(0.5, 1.5))
         process.kill()
         acknowledged = process.communicate()[0] != b""
@@ -52,9 +67,13 @@ def test_kills():
 
         score = run("killed", "score")
         if score == score_of(changed):
-            balls = changed
+            balls, history = changed, history + line
         else:
             assert not acknowledged and score == score_of(balls), (step, score)
+
+        listed = [row.split(": ")[1] for row in run("killed", "balls").splitlines()]
+        assert listed == [words_for(ball) for ball in balls], step
+        assert run("killed", "history") == history, step
 
     assert len(balls) > 12, "too few commands were saved to test anything"
     assert run("killed", "check").startswith("ok: " + score_of(balls).strip())

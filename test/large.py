@@ -25,14 +25,21 @@ def expect(arguments, ending, warning=""):
     assert output.endswith(ending + "\n"), (arguments, output[-200:])
 
 
-run("start")
-with open("game/balls.log", "wb") as log:
-    checksum = 0
-    for number in range(1, BALLS + 1):
-        body = struct.pack("<QHc?", number, 1, b"L", False)
-        checksum = zlib.crc32(body, checksum)
-        log.write(body + struct.pack("<I", checksum))
+def add_to_log(entries):
+    with open("game/balls.log", "r+b") as log:
+        checksum = int.from_bytes(log.read()[-4:], "little")
+        for number, runs, code in entries:
+            body = struct.pack("<QHc?", number, runs, code, False)
+            checksum = zlib.crc32(body, checksum)
+            log.write(body + struct.pack("<I", checksum))
 
+
+def start_with_singles():
+    run("start")
+    add_to_log((number, 1, b"L") for number in range(1, BALLS + 1))
+
+
+start_with_singles()
 expect("score", "1000000/0 in 166666.4 overs (1000000 balls)")
 expect("ball 4", "saved ball 1000001: 1000004/0 in 166666.5 overs (1000001 balls)")
 expect("ball 0 --out", "saved ball 1000002: 1000004/1 in 166667.0 overs (1000002 balls)")
@@ -64,3 +71,20 @@ expect("ball 4", "saved ball 500002: 500008/0 in 83333.4 overs (500002 balls)", 
 os.remove("game/checkpoints")
 os.mkdir("game/checkpoints")
 expect("score", "500008/0 in 83333.4 overs (500002 balls)", "checkpoints")
+
+# A new innings has a thousand insertions and removals near the start, with a ball after each pair.
+shutil.rmtree("game")
+start_with_singles()
+for pair in range(500):
+    add_to_log([(1, 2, b"l"), (pair + 2, 0, b"R"), (BALLS + pair + 1, 0, b"L")])
+
+expect("amend 1 2", "amended ball 1: 1000500/0 in 166750.0 overs (1000500 balls)")
+expect("insert 1 4", "inserted ball 1: 1000504/0 in 166750.1 overs (1000501 balls)")
+expect("remove 2", "removed ball 2 (2 runs): 1000502/0 in 166750.0 overs (1000500 balls)")
+expect("ball 6", "saved ball 1000501: 1000508/0 in 166750.1 overs (1000501 balls)")
+expect("score", "1000508/0 in 166750.1 overs (1000501 balls)")
+expect("check", "with 1 amendment, 501 insertions and 501 removals\n"
+       "reopening replays 1 ball from the checkpoint after over 166750")
+expect("balls", "ball 1000501 (166750.1): 6 runs")
+expect("history", "removed ball 501: 1 run\namended ball 1: 2 runs (was 2 runs)\n"
+       "inserted ball 1: 4 runs\nremoved ball 2: 2 runs")

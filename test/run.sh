@@ -23,3 +23,10 @@ expect 0 'saved ball 3: 5/1 in 0.2 overs (3 balls)' game ball 0 --out
 expect 0 'amended ball 2: 6/1 in 0.3 overs (3 balls)' game amend 2 2
 expect 1 "scorer: there's no ball 4 to amend" game amend 4 2
 expect 0 '6/1 in 0.3 overs (3 balls)' game score
+expect 0 'inserted ball 1: 7/1 in 0.3 overs (4 balls)' game insert 1 1 --wide
+expect 1 "scorer: there's no place for a ball 6" game insert 6 1
+expect 0 'removed ball 4 (0 runs, out): 7/0 in 0.2 overs (3 balls)' game remove 4
+expect 1 "scorer: there's no ball 4 to remove" game remove 4
+expect 0 'amended ball 2: 2 runs (was 1 run, wide)
+inserted ball 1: 1 run, wide
+removed ball 4: 0 runs, out' game history
