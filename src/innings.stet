@@ -25,7 +25,7 @@ pub data Tally { amendments: Size = 0, insertions: Size = 0, removals: Size = 0 
 // them are later balls, which have to be replayed, and corrections that it already includes.
 pub data Checkpoint {
   totals: Totals = Totals {},
-  replay_from: Size = 0,  // Every ball after the over comes from an entry from here on.
+  replay_from: Size = 0,  // The balls after the over were all logged from here on.
   log_size: Size = 0,     // The log's size when the totals were worked out.
 }
 
@@ -113,6 +113,8 @@ spec fn count_without(entry: Entry, count: Int) -> Int {
 // Whether the place after the log's first `count` balls was the end of the innings when the log had
 // `from` entries. If so, the later balls can be worked out from the later entries alone.
 pub spec fn was_end_at(log: [Entry], count: Int, from: Int) -> Bool {
+  claim if result { 0 <= from <= log.size }
+
   if log.size <= from or log.is_empty() { return from == log.size and count == balls_in(log).size }
   was_end_at(log[..log.size - 1], count_without(log[log.size - 1], count), from)
 }
@@ -147,13 +149,32 @@ pub spec fn agrees_with(innings: Innings, log: [Entry]) -> Bool {
   has_recent_balls(innings, innings.base.balls, log) and is_score_so_far(innings.base, log)
 }
 
-// For each of the entries from the checkpoint's `replay_from` on, how many balls came before the
-// end of its over just after that entry. The corrections that the checkpoint includes have
-// renumbered the later balls, so this works back from when it was made.
-fn balls_covered(checkpoint: Checkpoint, entries: [Entry]) -> List<Int> {
-  var covered = List.filled(entries.size, 0), count = Int(checkpoint.totals.balls)
+// How many balls came before the end of the checkpoint's over, before each of the entries from its
+// `replay_from` on and after the last. The corrections that it includes have renumbered the later
+// balls, so this works back from when it was made.
+fn balls_covered(checkpoint: Checkpoint, entries: [Entry]) -> List<Size> {
+  claim result.size == entries.size + 1
+  claim every at in 0..=entries.size { is_covered_at(result, at, checkpoint, entries) }
+  claim every log: List<Entry> {
+    if was_made_from(checkpoint, log) and entries == log[checkpoint.replay_from..] {
+      result[0] == balls_in(log[..checkpoint.replay_from]).size
+    }
+  }
+
+  var count = checkpoint.totals.balls, covered = List.filled(entries.size + 1, count)
   for at, entry in reverse entries {
-    covered[at] = count
+    invariant covered.size == entries.size + 1 and covered[at] == count
+    invariant every later in at..=entries.size {
+      is_covered_at(covered, later, checkpoint, entries)
+    }
+
+    invariant every log: List<Entry> {
+      if was_made_from(checkpoint, log) and entries == log[checkpoint.replay_from..] {
+        size = min(checkpoint.replay_from + at, checkpoint.log_size)
+        was_end_at(log[..size], count, checkpoint.replay_from)
+      }
+    }
+
     if checkpoint.replay_from + at < checkpoint.log_size and 1 <= entry.number <= count {
       match entry.change {
         :set(_) => {}
@@ -161,9 +182,21 @@ fn balls_covered(checkpoint: Checkpoint, entries: [Entry]) -> List<Int> {
         :remove => count += 1
       }
     }
+
+    covered[at] = count
   }
 
   covered
+}
+
+// Whether `covered[at]` follows from the next count, or is the checkpoint's own once that's made.
+spec fn is_covered_at(covered: [Size], at: Int, checkpoint: Checkpoint, entries: [Entry]) -> Bool {
+  if covered.size != entries.size + 1 or not (0 <= at <= entries.size) { return false }
+  if at < entries.size and checkpoint.replay_from + at < checkpoint.log_size {
+    covered[at] == count_without(entries[at], covered[at + 1])
+  } else {
+    covered[at] == checkpoint.totals.balls
+  }
 }
 
 // The innings as far as the checkpoint, with none of the later balls.
@@ -216,12 +249,12 @@ pub fn resume(checkpoint: Checkpoint, entries: [Entry]) -> Innings {
     invariant innings.base == checkpoint.totals and innings.log_size == checkpoint.replay_from + at
     invariant every log: List<Entry> {
       if was_made_from(checkpoint, log) and entries == log[checkpoint.replay_from..] {
-        has_recent_balls(innings, innings.base.balls, log[..innings.log_size])
+        has_recent_balls(innings, covered[at], log[..innings.log_size])
           and is_score_so_far(innings.base, log[..max(innings.log_size, checkpoint.log_size)])
       }
     }
 
-    if 1 <= entry.number <= covered[at] {
+    if 1 <= entry.number <= covered[at + 1] {
       if innings.log_size >= checkpoint.log_size {
         earliest = entries[at..].min_by(later => later.number) else panic("it has this entry")
         fail Stale { number: earliest.number }
@@ -252,7 +285,10 @@ pub fn history(entries: [Entry]) -> List<Correction> {
   claim if succeeds { result == corrections_in(entries) }
 
   var innings = Innings(Checkpoint {}), corrections = List<Correction>()
-  for entry in entries {
+  for at, entry in entries {
+    invariant agrees_with(innings, entries[..at]) and innings.base == Totals {}
+    invariant is_in_order(entries[..at]) and corrections == corrections_in(entries[..at])
+
     if innings.correction_by(entry) is some(correction) { corrections.push(correction) }
     innings.apply(entry)
   }
@@ -265,7 +301,11 @@ pub fn count_corrections(entries: [Entry]) -> Tally {
   claim if is_in_order(entries) { is_tally_of(result, corrections_in(entries)) }
 
   var tally = Tally {}, balls = 0
-  for entry in entries {
+  for at, entry in entries {
+    invariant if is_in_order(entries) {
+      balls == balls_in(entries[..at]).size and is_tally_of(tally, corrections_in(entries[..at]))
+    }
+
     match entry.change {
       :set(_) if entry.number > balls => balls += 1
       :set(_) => tally.amendments += 1
@@ -315,7 +355,7 @@ pub fn Innings.apply(edit self, entry: Entry) {
 }
 
 // The same, for an entry from a time when `skipped` balls came before the recent ones.
-fn Innings.apply_after(edit self, skipped: Int, entry: Entry) {
+fn Innings.apply_after(edit self, skipped: Size, entry: Entry) {
   claim succeeds == (skipped < entry.number and has_place(entry, skipped + old @recent.size))
   claim @base == old @base and @replay_from == old @replay_from
   claim if succeeds { @log_size == old @log_size + 1 } else { self == old self }

@@ -559,6 +559,11 @@ pub fn record(folder: Path, request: Request) -> Saved {
     checkpoint_file.replace_after,
   ]
 
+  // A refusal comes before the mark is made or any entry or checkpoint is written.
+  claim if fails Refusal(_) {
+    log_file.append never called and every io.open_to_write(_, create, _) returned _ { not create }
+  }
+
   // No file error stops it but one from the log or its mark.
   claim if fails io.Error(_) {
     open_to_write failed _
