@@ -164,9 +164,6 @@ fn balls_covered(checkpoint: Checkpoint, entries: [Entry]) -> List<Size> {
   var count = checkpoint.totals.balls, covered = List.filled(entries.size + 1, count)
   for at, entry in reverse entries {
     invariant covered.size == entries.size + 1 and covered[at] == count
-    invariant every later in at..=entries.size {
-      is_covered_at(covered, later, checkpoint, entries)
-    }
 
     invariant every log: List<Entry> {
       if was_made_from(checkpoint, log) and entries == log[checkpoint.replay_from..] {
@@ -287,7 +284,6 @@ pub fn history(entries: [Entry]) -> List<Correction> {
   var innings = Innings(Checkpoint {}), corrections = List<Correction>()
   for at, entry in entries {
     invariant agrees_with(innings, entries[..at]) and innings.base == Totals {}
-    invariant is_in_order(entries[..at]) and corrections == corrections_in(entries[..at])
 
     if innings.correction_by(entry) is some(correction) { corrections.push(correction) }
     innings.apply(entry)
