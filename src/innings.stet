@@ -459,6 +459,15 @@ pub proof fn checkpoint_outlasts_entries(checkpoint: Checkpoint, log: [Entry], a
   claim was_made_from(checkpoint, log + added)
 }
 
+// Before there were insertions and removals, a checkpoint's `replay_from` was just where the log
+// had reached its number of balls. Such a checkpoint is still right.
+pub proof fn earlier_checkpoints_still_hold(log: [Entry], count: Size, from: Size) {
+  require every entry in log { entry.change is :set(_) }
+  require from <= log.size and balls_in(log[..from]).size == count
+
+  claim was_end_at(log, count, from)
+}
+
 // A new ball or an amendment sets its own ball, and never loses or changes another.
 pub proof fn entry_changes_only_its_ball(log: [Entry], number: Size, ball: Ball) {
   spec entry = Entry { number, change: :set(ball) }

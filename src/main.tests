@@ -1,4 +1,5 @@
 // These tests run the real main on a simulated machine, with the innings in the folder "game".
+import codec
 import file_details
 import io
 import server/scenarios {
@@ -345,6 +346,43 @@ test "each command goes by the numbers as they now stand, and history by those a
       reopening replays 6 balls from the start
 
       """
+  })
+}
+
+fn write_hex(path: Str, rows: [Str]) {
+  write_file(path, codec.from_hex(rows.join("")) else panic("the test has hex"))
+}
+
+test "an innings from before there were insertions opens as it is, and can be corrected" {
+  // That release wrote these for balls of 1 to 7 runs, `amend 3 1 --wide`, `ball 8` and
+  // `amend 8 0 --out`.
+  with_singles(0, () => {
+    write_hex(log, [
+      "010000000000000001004c006ced0004020000000000000002004c00570e3efd",
+      "030000000000000003004c00bbb52449040000000000000004004c0093535ab4",
+      "050000000000000005004c009d2dc7c9060000000000000006004c00b3dd30dc",
+      "070000000000000007004c00ed092d930300000000000000010057007172c1a5",
+      "080000000000000008004c00e21c4ec4080000000000000000004c01222e0833",
+    ])
+    write_hex(checkpoints, [
+      "070000000000000006000000000000001a000000000000000000000000000000",
+      "070000000000000008000000000000007172c1a5450a5e81",
+    ])
+    expect scorer("check") == """
+      ok: 26/1 in 1.1 overs (8 balls), with 2 amendments
+      reopening replays 1 ball from the checkpoint after over 1
+
+      """
+
+    expect scorer("history") == """
+      amended ball 3: 1 run, wide (was 3 runs)
+      amended ball 8: 0 runs, out (was 8 runs)
+
+      """
+
+    expect scorer("insert 8 4") == "inserted ball 8: 30/1 in 1.2 overs (9 balls)\n"
+    expect scorer("remove 9") == "removed ball 9 (0 runs, out): 30/0 in 1.1 overs (8 balls)\n"
+    expect scorer("remove 3") == "removed ball 3 (1 run, wide): 29/0 in 1.1 overs (7 balls)\n"
   })
 }
 
