@@ -1,6 +1,6 @@
 // An innings in memory, as it's rebuilt from a checkpoint and the entries of the log that follow
 // it. Nothing here uses a file.
-import ./scoring { Ball, Totals, is_score_of }
+import ./scoring { Ball, Over, Totals, is_score_of }
 
 pub type Change =
   | set(Ball)     // Records a new ball if it has the next number, and otherwise amends one.
@@ -450,6 +450,15 @@ pub fn Innings.new_checkpoints(self) -> List<Checkpoint> {
   }
 
   checkpoints
+}
+
+// Returns none unless the over has ended since the checkpoint that this was resumed from.
+pub fn Innings.over(self, number: Int) -> Over? {
+  if number <= @base.overs() { return none }
+  checkpoints = @new_checkpoints()
+  index = number - @base.overs() - 1
+  end = (try checkpoints.get(index)).totals
+  Over { start: if index == 0 { @base } else { checkpoints[index - 1].totals }, end }
 }
 
 // Whatever is added to the log, a checkpoint remains one that `resume` can be given.

@@ -26,6 +26,7 @@ type Command =
   | insert(number: Int, Delivery)  // put in a missed ball, moving the later ones up
   | remove(number: Int)            // take out a ball, moving the later ones down
   | score                          // print the score
+  | over(number: Int)              // print a finished over, and the score at its end
   | balls                          // list the balls, as corrected
   | history                        // list the corrections, oldest first
   | check                          // read the whole log, and compare it with the checkpoints' score
@@ -122,7 +123,7 @@ fn run(folder: Path, command: Command) -> Text {
       :amend(number, delivery) => request == :amend(number, delivery.ball())
       :insert(number, delivery) => request == :insert(number, delivery.ball())
       :remove(number) => request == :remove(number)
-      :start | :score | :balls | :history | :check => false
+      :start | :score | :over(_) | :balls | :history | :check => false
     }
   }
 
@@ -138,6 +139,7 @@ fn run(folder: Path, command: Command) -> Text {
 
   // No score is shown without its warnings.
   claim after store.score(_) returned score { warn(score.warnings) called }
+  claim after store.look_up_over(_, _) returned found { warn(found.warnings) called }
   claim after store.record(_, _) returned saved { warn(saved.warnings) called }
 
   match command {
@@ -153,6 +155,11 @@ fn run(folder: Path, command: Command) -> Text {
       score = store.score(folder)
       warn(score.warnings)
       "{score.totals.summary()}\n"
+    }
+    :over(number) => {
+      found = store.look_up_over(folder, number)
+      warn(found.warnings)
+      "{found.over.summary()}\n"
     }
     :balls => scoring.scorecard(store.list_balls(folder))
     :history => store.history(folder).map(describe_correction).join("")
@@ -188,6 +195,8 @@ fn main() -> u8 {
       store.Refusal(:no_place(number)) => report(:refused, "there's no place for a ball {number}")
       store.Refusal(:nothing_to_remove(number)) =>
         report(:refused, "there's no ball {number} to remove")
+      store.Refusal(:no_finished_over(number)) =>
+        report(:refused, "there's no finished over {number}")
       store.LostEnd(lost) => report(:damaged, describe_loss(lost))
       store.WrongCheckpoint(wrong) =>
         report(:damaged, "the checkpoint after over {wrong.over} doesn't agree with the log")

@@ -181,12 +181,52 @@ test "only a ball that's there can be removed" {
   })
 }
 
+test "an over has its own wides and no-balls, and none after its sixth legal ball" {
+  with_singles(0, () => {
+    for ball in [
+      "15 --out", "4 --no-ball", "1 --wide", "0 --out", "1 --no-ball", "4", "6", "4", "1 --out",
+      "1 --no-ball", "2 --no-ball", "2", "0", "1", "0", "2",
+    ] {
+      _ = scorer("ball {ball}")
+    }
+
+    expect scorer("over 1") == "over 1 (balls 1 to 9): 36 runs and 3 wickets, score 36/3\n"
+    expect run_command("game over 2") == failure(1, "there's no finished over 2")
+    expect scorer("ball 0 --out") == "saved ball 17: 44/4 in 2.0 overs (17 balls)\n"
+    expect scorer("ball 1 --wide") == "saved ball 18: 45/4 in 2.0 overs (18 balls)\n"
+    expect scorer("over 2") == "over 2 (balls 10 to 17): 8 runs and 1 wicket, score 44/4\n"
+  })
+}
+
+test "an over can have one run or none" {
+  with_singles(1, () => {
+    for _ in 0..11 { _ = scorer("ball 0") }
+    expect scorer("over 1") == "over 1 (balls 1 to 6): 1 run and 0 wickets, score 1/0\n"
+    expect scorer("over 2") == "over 2 (balls 7 to 12): 0 runs and 0 wickets, score 1/0\n"
+  })
+}
+
+test "only a finished over can be looked up" {
+  count = each(0, 6, 11)
+  with_singles(count, () => {
+    for number in [Int.min_value(), -1, 0, count / 6 + 1, Int.max_value()] {
+      expect run_command("game over {number}") == failure(1, "there's no finished over {number}")
+    }
+
+    for wrong in ["", "1.3", "one", "1 2", "9223372036854775808"] {
+      outcome = run_command("game over {wrong}")
+      expect outcome.exit_code == 2 and outcome.stdout == ""
+    }
+  })
+}
+
 test "an innings has to be started, and only once" {
   with_singles(1, () => {
     expect run_command("game start") == failure(1, "there's already an innings there")
     expect scorer("score") == "1/0 in 0.1 overs (1 ball)\n"
     for command in [
       "gmae score", "gmae history", "gmae ball 1", "gmae insert 1 1", "gmae remove 1", ". ball 1",
+      "gmae over 1", "gmae over 0",
     ] {
       expect run_command(command) == failure(1, "no innings has been started there")
     }
@@ -276,6 +316,7 @@ test "an entry that has a good checksum but makes no sense is damage, even if it
     write_file(log, damaged)
     for command in [
       "score", "balls", "history", "check", "ball 4", "amend 1 4", "insert 1 4", "remove 1",
+      "over 1",
     ] {
       expect run_command("game {command}") == failure(4, message)
     }
@@ -391,6 +432,15 @@ test "a removal reports a log that's cut short" {
     cut_log(4 * 16)
     stdout = "removed ball 4 (64 runs, out): 135/1 in 0.3 overs (3 balls)\n"
     expect run_command("game remove 4") == CommandResult { stdout, stderr: lost_end(4, 6) }
+  })
+}
+
+test "an over comes with the report of a lost end, and one that was lost is refused" {
+  with_singles(12, () => {
+    cut_log(8 * 16)
+    stdout = "over 1 (balls 1 to 6): 6 runs and 0 wickets, score 6/0\n"
+    expect run_command("game over 1") == CommandResult { stdout, stderr: lost_end(8, 12) }
+    expect run_command("game over 2") == failure(1, "there's no finished over 2")
   })
 }
 
@@ -519,6 +569,7 @@ test "whatever is in the checkpoints' place, scoring goes on with a warning" {
   with_singles(11, () => {
     replace_checkpoints(each(Obstacle.all))
     expect warned("score") == "11/0 in 1.5 overs (11 balls)\n"
+    expect warned("over 1") == "over 1 (balls 1 to 6): 6 runs and 0 wickets, score 6/0\n"
     expect warned("ball 4") == "saved ball 12: 15/0 in 2.0 overs (12 balls)\n"
     expect warned("amend 1 2 --wide") == "amended ball 1: 16/0 in 1.5 overs (12 balls)\n"
     expect_file_error("check", checkpoints)
@@ -577,6 +628,7 @@ test "a log that can't be read is a file error" {
     main_host().edit_disk(disk => { disk.denied = [log] })
     for command in [
       "score", "balls", "history", "check", "ball 4", "amend 7 4", "insert 7 4", "remove 7",
+      "over 1",
     ] {
       expect_file_error(command, log)
     }
@@ -755,6 +807,11 @@ test "an insertion or a removal and another command at once act as if one ran af
   with_singles(5, () => {
     check_concurrent(first, "game {second}", reads: ["game score", "game history"])
   })
+}
+
+test "an over that's looked up during a change is as it was before, or as it is after" {
+  change = each("amend 2 3 --wide", "insert 1 4", "remove 12")
+  with_singles(12, () => check_concurrent("game over 2", "game {change}", reads: ["game score"]))
 }
 
 test "two commands at once still take turns when the log has to be copied first" {

@@ -14,6 +14,9 @@ pub data Ball { runs: u16, kind: Kind = :legal, is_out: Bool = false }
 // `balls` counts every delivery, and `legal_balls` only those that count toward an over.
 pub data Totals { balls: Size = 0, legal_balls: Size = 0, runs: Size = 0, wickets: Size = 0 }
 
+// A finished over, as the innings' totals before its first ball and after its last.
+pub data Over { start: Totals, end: Totals }
+
 pub spec fn is_score_of(totals: Totals, balls: [Ball]) -> Bool {
   totals.balls == balls.size
     and totals.legal_balls == balls.count(ball => ball.kind is :legal)
@@ -57,6 +60,13 @@ pub fn Totals.summary(self) -> Text {
 pub fn Ball.summary(self) -> Text {
   wicket = if @is_out { ", out" } else { "" }
   "{counted(@runs, "run")}{@kind.remark}{wicket}"
+}
+
+pub fn Over.summary(self) -> Text {
+  balls = "balls {@start.balls + 1} to {@end.balls}"
+  runs = counted(@end.runs - @start.runs, "run")
+  wickets = counted(@end.wickets - @start.wickets, "wicket")
+  "over {@end.overs()} ({balls}): {runs} and {wickets}, score {@end.runs}/{@end.wickets}"
 }
 
 // Lists each ball with its number and its place in the over. A wide or a no-ball has the same place

@@ -8,7 +8,7 @@ import ./innings {
 }
 import ./log_file
 import ./records { StoredCheckpoint }
-import ./scoring { Ball, Totals, is_score_of }
+import ./scoring { Ball, Over, Totals, is_score_of }
 
 // What the scorer asks to have saved.
 pub type Request =
@@ -24,6 +24,7 @@ pub type Refusal =
   | not_bowled(number: Int)
   | no_place(number: Int)
   | nothing_to_remove(number: Int)
+  | no_finished_over(number: Int)
 
 // The log has `entries`, but the last intact checkpoint was made from `checkpointed`, which is
 // more. No checkpoint is written until its entries are on the disk, so a crash can't do this.
@@ -34,6 +35,7 @@ pub data LostEnd { entries: Size, checkpointed: Size }
 pub data Warnings { lost_end: LostEnd? = none, unreadable: io.Error? = none }
 
 pub data Score { totals: Totals, warnings: Warnings }
+pub data FoundOver { over: Over, warnings: Warnings }
 
 // What the scorer is told once an entry is safe on disk. If the checkpoints couldn't be brought up
 // to date, the next ball or correction tries again.
@@ -397,6 +399,24 @@ pub fn score(folder: Path) -> Score {
   log = open_to_read(folder)
   (recovered, warnings) = recover_with_warnings(folder, log, log_file.find_end(log))
   Score { totals: recovered.totals(), warnings }
+}
+
+pub fn look_up_over(folder: Path, number: Int) -> FoundOver {
+  claim never uses files except [files.read, io.File.lock]
+
+  log = open_to_read(folder)
+  if number < 1 { fail Refusal.no_finished_over(number) }
+
+  end = log_file.find_end(log)
+  (recovered, warnings) = recover_with_warnings(folder, log, end)
+  found = if number > recovered.base.overs() {
+    recovered.over(number)
+  } else {
+    replay_all(log, end).over(number)
+  }
+
+  over = found else fail Refusal.no_finished_over(number)
+  FoundOver { over, warnings }
 }
 
 pub fn list_balls(folder: Path) -> List<Ball> {

@@ -532,6 +532,30 @@ fn model_totals(balls: [Ball]) -> Totals {
   }
 }
 
+// An over ends with its sixth legal ball, and the next begins with whatever is bowled after that.
+fn model_overs(balls: [Ball]) -> List<Over> {
+  var overs = List<Over>(), first = 0
+  for bowled in 1..=balls.size {
+    if model_totals(balls[first..bowled]).legal_balls == 6 {
+      overs.push(Over { start: model_totals(balls[..first]), end: model_totals(balls[..bowled]) })
+      first = bowled
+    }
+  }
+
+  overs
+}
+
+// Looks up every finished over and the one in progress, which must leave the files as they are.
+fn expect_overs_of(balls: [Ball]) {
+  (overs, before) = (model_overs(balls), named_files())
+  for index, over in overs {
+    expect look_up_over(game, index + 1) == FoundOver { over, warnings: Warnings {} }
+  }
+
+  expect look_up_over(game, overs.size + 1) fails :no_finished_over(_)
+  expect named_files() == before
+}
+
 // After a command that finishes, the last checkpoint is at the last legal ball of the last over.
 fn expect_up_to_date(saved: Saved, balls: [Ball]) {
   totals = model_totals(balls)
@@ -607,5 +631,6 @@ test "the score matches a plain list of the balls, whatever is left on disk" (st
     take_step(step, edit model, backups)
     expect score(game) == Score { totals: model_totals(model.balls), warnings: Warnings {} }
     expect list_balls(game) == model.balls and history(game) == model.corrections
+    expect_overs_of(model.balls)
   }
 }
