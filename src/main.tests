@@ -302,6 +302,16 @@ test "a damaged log is reported by each command that needs that part, and left a
   })
 }
 
+test "an over isn't shown past damage that could be a correction to it" {
+  with_singles(18, () => {
+    var damaged = contents(log)
+    damaged[7 * 16] = 1
+    write_file(log, damaged)
+    expect run_command("game over 1") == failure(4, "the log is damaged at entry 8")
+    expect scorer("over 3") == "over 3 (balls 13 to 18): 6 runs and 0 wickets, score 18/0\n"
+  })
+}
+
 test "an entry that has a good checksum but makes no sense is damage, even if it's the last" {
   (at, byte, message) = each(
     (0, u8(0), "the log skips to ball 0"),
@@ -594,6 +604,7 @@ test "whichever file call fails, the checkpoints stop only check, and no loss pa
     ("amend 7 4", "amended ball 7: 11/0 in 1.2 overs (8 balls)\n"),
     ("insert 7 4", "inserted ball 7: 12/0 in 1.3 overs (9 balls)\n"),
     ("remove 7", "removed ball 7 (1 run): 7/0 in 1.1 overs (7 balls)\n"),
+    ("over 1", "over 1 (balls 1 to 6): 6 runs and 0 wickets, score 6/0\n"),
     ("check", ""),
   )
   with_singles(12, () => {

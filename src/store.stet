@@ -401,6 +401,27 @@ pub fn score(folder: Path) -> Score {
   Score { totals: recovered.totals(), warnings }
 }
 
+// The totals in this over's checkpoint, or none if it can't be trusted. A good checkpoint for a
+// later over doesn't vouch for it, so only the log can say whether it's stale.
+fn checkpointed_totals(folder: Path, log: io.File, end: log_file.End, over: Size) -> Totals? {
+  if over == 0 { return Totals {} }
+  file = try checkpoint_file.open(checkpoints_path(folder))
+  stored = try checkpoint_file.read(file, over)
+  if not checkpoint_file.is_from_log(stored, log, end) { return none }
+
+  totals = stored.checkpoint.totals
+  since = log_file.read(log, stored.checkpoint.log_size, end)
+  if since.any(entry => entry.number <= totals.balls) { none } else { totals }
+}
+
+fn checkpointed_over(folder: Path, log: io.File, end: log_file.End, number: Size) -> Over? {
+  Over {
+    start: try checkpointed_totals(folder, log, end, number - 1),
+    end: try checkpointed_totals(folder, log, end, number),
+  }
+}
+
+// An over comes from the checkpoints at its two ends, or if either can't be used, from a replay.
 pub fn look_up_over(folder: Path, number: Int) -> FoundOver {
   claim never uses files except [files.read, io.File.lock]
 
@@ -408,11 +429,16 @@ pub fn look_up_over(folder: Path, number: Int) -> FoundOver {
   if number < 1 { fail Refusal.no_finished_over(number) }
 
   end = log_file.find_end(log)
-  (recovered, warnings) = recover_with_warnings(folder, log, end)
+  var (recovered, warnings) = recover_with_warnings(folder, log, end)
   found = if number > recovered.base.overs() {
     recovered.over(number)
   } else {
-    replay_all(log, end).over(number)
+    checkpointed = checkpointed_over(folder, log, end, number) catch Unreadable(failure) {
+      warnings.unreadable = failure.error
+      none
+    }
+
+    checkpointed else replay_all(log, end).over(number)
   }
 
   over = found else fail Refusal.no_finished_over(number)

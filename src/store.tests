@@ -147,6 +147,65 @@ test "a checkpoint in another over's place is passed over, and then rebuilt" {
   expect_up_to_date(record(game, :bowl(single)), List.filled(14, single))
 }
 
+test "looking up an over reads none of the earlier overs' balls" {
+  start_with_singles(20)
+  number = each(2, 3)
+  for position in 0..(number - 1) * 6 { flip_byte(log_path(game), position * entry_bytes) }
+  expect look_up_over(game, number).over == model_overs(List.filled(20, single))[number - 1]
+}
+
+test "each over is right, whichever of the checkpoints are from before a correction" {
+  start_with_singles(19)
+  stale = saved_checkpoints()
+  number = each(1, 6, 7, 12, 18, 19)
+  request = each<Request>(
+    :amend(number, Ball { runs: 0, is_out: true }),
+    :amend(number, wide),
+    :insert(number, wide),
+    :remove(number),
+  )
+  var model = Model { balls: List.filled(19, single) }
+  model.carry_out(request)
+  _ = record(game, request)
+  fresh = saved_checkpoints()
+
+  // Each bit says whether one over has its old checkpoint.
+  for choice in 0..8 {
+    var mixed = List<u8>()
+    for index in 0..3 {
+      source = if ((choice >> index) & 1) == 1 { stale } else { fresh }
+      mixed.extend(source[index * checkpoint_bytes..][..checkpoint_bytes])
+    }
+
+    io.save(checkpoints_path(game), mixed)
+    expect_overs_of(model.balls)
+  }
+}
+
+test "each over is right if a checkpoint is damaged, out of place or from another log" {
+  start("other")
+  for _ in 0..18 { _ = record("other", :bowl(Ball { runs: 4 })) }
+  start_with_singles(18)
+
+  at = each(0..3) * checkpoint_bytes
+  bad = each<List<u8>>(
+    List.filled(checkpoint_bytes, u8(0)),
+    copy saved_checkpoints()[(at + checkpoint_bytes) % (3 * checkpoint_bytes)..],
+    copy io.read(checkpoints_path("other"))[at..],
+  )
+  io.open_to_write(checkpoints_path(game)).write_at(at, bad[..checkpoint_bytes])
+  expect_overs_of(List.filled(18, single))
+}
+
+test "looking up an over leaves alone whatever a crash left behind" {
+  start_with_singles(11)
+  record_and_crash(:bowl(single))
+  io.open_to_write(log_path(game)).add("torn")
+  io.save(mark_path(game), [])
+  if each(false, true) { io.remove(checkpoints_path(game)) }
+  expect_overs_of(List.filled(12, single))
+}
+
 test "the checkpoints that a command wrote survive a power cut" {
   // These create the file of checkpoints, add to it, rebuild it and cut it short.
   (count, request, overs) = each<(Int, Request, Int)>(

@@ -45,6 +45,8 @@ expect("ball 4", "saved ball 1000001: 1000004/0 in 166666.5 overs (1000001 balls
 expect("ball 0 --out", "saved ball 1000002: 1000004/1 in 166667.0 overs (1000002 balls)")
 expect("score", "1000004/1 in 166667.0 overs (1000002 balls)")
 expect("check", "reopening replays 0 balls from the checkpoint after over 166667")
+expect("over 166667", "(balls 999997 to 1000002): 8 runs and 1 wicket, score 1000004/1")
+expect("over 2", "over 2 (balls 7 to 12): 6 runs and 0 wickets, score 12/0")
 
 # Amending the first ball moves the end of every over.
 shutil.copy("game/checkpoints", "stale")
@@ -55,6 +57,7 @@ expect("check", "reopening replays 5 balls from the checkpoint after over 166666
 shutil.copy("stale", "game/checkpoints")
 expect("score", "1000005/1 in 166666.5 overs (1000002 balls)")
 expect("check", "reopening replays 1000002 balls from the start")
+expect("over 2", "over 2 (balls 8 to 13): 6 runs and 0 wickets, score 14/0")
 expect("balls", "ball 1000002 (166666.5): 0 runs, out")
 
 # The log loses its second half.
@@ -85,6 +88,8 @@ expect("ball 6", "saved ball 1000501: 1000508/0 in 166750.1 overs (1000501 balls
 expect("score", "1000508/0 in 166750.1 overs (1000501 balls)")
 expect("check", "with 1 amendment, 501 insertions and 501 removals\n"
        "reopening replays 1 ball from the checkpoint after over 166750")
+expect("over 166750", "(balls 1000495 to 1000500): 0 runs and 0 wickets, score 1000502/0")
+expect("over 1", "over 1 (balls 1 to 6): 14 runs and 0 wickets, score 14/0")
 expect("balls", "ball 1000501 (166750.1): 6 runs")
 expect("history", "removed ball 501: 1 run\namended ball 1: 2 runs (was 2 runs)\n"
        "inserted ball 1: 4 runs\nremoved ball 2: 2 runs")
