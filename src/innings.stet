@@ -100,6 +100,14 @@ pub spec fn is_score_so_far(totals: Totals, log: [Entry]) -> Bool {
   totals.balls <= balls_in(log).size and is_score_of(totals, balls_in(log)[..totals.balls])
 }
 
+// Whether the totals stop at this over's sixth legal ball, and so leave out any wide or no-ball
+// after it. For over 0, they have no balls.
+pub spec fn is_score_after_over(totals: Totals, over: Int, log: [Entry]) -> Bool {
+  is_score_so_far(totals, log)
+    and totals.legal_balls == 6 * over
+    and (totals.balls == 0 or balls_in(log)[totals.balls - 1].kind is :legal)
+}
+
 // If `count` balls come before some place in the innings, how many did before this entry.
 spec fn count_without(entry: Entry, count: Int) -> Int {
   if not (1 <= entry.number <= count) { return count }
@@ -123,7 +131,11 @@ pub spec fn was_end_at(log: [Entry], count: Int, from: Int) -> Bool {
 pub spec fn was_made_from(checkpoint: Checkpoint, log: [Entry]) -> Bool {
   checkpoint.replay_from <= checkpoint.log_size <= log.size
     and was_end_at(log[..checkpoint.log_size], checkpoint.totals.balls, checkpoint.replay_from)
-    and is_score_so_far(checkpoint.totals, log[..checkpoint.log_size])
+    and is_score_after_over(
+      checkpoint.totals,
+      checkpoint.totals.overs(),
+      log[..checkpoint.log_size],
+    )
 }
 
 // Whether there has been a correction among the checkpoint's balls since it was made.
