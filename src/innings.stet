@@ -108,6 +108,15 @@ pub spec fn is_score_after_over(totals: Totals, over: Int, log: [Entry]) -> Bool
     and (totals.balls == 0 or balls_in(log)[totals.balls - 1].kind is :legal)
 }
 
+pub spec fn is_finished_over(number: Int, log: [Entry]) -> Bool {
+  1 <= number <= balls_in(log).count(ball => ball.kind is :legal) / 6
+}
+
+// Whether it's the log's over that has this number, as the balls now stand.
+pub spec fn is_over_in(over: Over, number: Int, log: [Entry]) -> Bool {
+  is_score_after_over(over.start, number - 1, log) and is_score_after_over(over.end, number, log)
+}
+
 // If `count` balls come before some place in the innings, how many did before this entry.
 spec fn count_without(entry: Entry, count: Int) -> Int {
   if not (1 <= entry.number <= count) { return count }
@@ -276,6 +285,26 @@ pub fn resume(checkpoint: Checkpoint, entries: [Entry]) -> Innings {
   }
 
   innings
+}
+
+// `since` is the entries that were logged after it was made. Unlike `resume`, this replays nothing.
+pub fn Checkpoint.totals_unless_stale(self, since: [Entry]) -> Totals? {
+  claim every log: List<Entry> {
+    if was_made_from(self, log) and since == log[@log_size..] {
+      (result is none) == is_stale_in(self, log)
+        and if result is some(totals) { is_score_after_over(totals, @totals.overs(), log) }
+    }
+  }
+
+  prove every log: List<Entry> {
+    if was_made_from(self, log) and not is_stale_in(self, log) {
+      is_score_after_over(@totals, @totals.overs(), log)
+    }
+  } by {
+    fresh_checkpoint_is_right(self, log)
+  }
+
+  if since.any(entry => 1 <= entry.number <= @totals.balls) { none } else { @totals }
 }
 
 // Rebuilds the innings from the whole log.
@@ -466,6 +495,16 @@ pub fn Innings.new_checkpoints(self) -> List<Checkpoint> {
 
 // Returns none unless the over has ended since the checkpoint that this was resumed from.
 pub fn Innings.over(self, number: Int) -> Over? {
+  claim every log: List<Entry> {
+    if agrees_with(self, log) and is_score_after_over(@base, @base.overs(), log) {
+      if result is some(over) {
+        is_over_in(over, number, log)
+      } else {
+        number <= @base.overs() or not is_finished_over(number, log)
+      }
+    }
+  }
+
   if number <= @base.overs() { return none }
   checkpoints = @new_checkpoints()
   index = number - @base.overs() - 1
@@ -478,6 +517,34 @@ pub proof fn checkpoint_outlasts_entries(checkpoint: Checkpoint, log: [Entry], a
   require was_made_from(checkpoint, log)
 
   claim was_made_from(checkpoint, log + added)
+}
+
+// A checkpoint that isn't stale still has the score at the end of its over.
+pub proof fn fresh_checkpoint_is_right(checkpoint: Checkpoint, log: [Entry]) {
+  require was_made_from(checkpoint, log) and not is_stale_in(checkpoint, log)
+
+  claim is_score_after_over(checkpoint.totals, checkpoint.totals.overs(), log)
+
+  if log.size > checkpoint.log_size { fresh_checkpoint_is_right(checkpoint, log[..log.size - 1]) }
+}
+
+// An over is finished, and has just the runs and wickets of the balls from its first to its last.
+pub proof fn over_has_its_own_balls(over: Over, number: Int, log: [Entry]) {
+  require is_over_in(over, number, log)
+
+  claim is_finished_over(number, log) and over.start.balls < over.end.balls
+
+  spec balls = balls_in(log)[over.start.balls..over.end.balls]
+  claim balls.count(ball => ball.kind is :legal) == 6
+  claim balls.sum(ball => Int(ball.runs)) == over.end.runs - over.start.runs
+  claim balls.count(ball => ball.is_out) == over.end.wickets - over.start.wickets
+}
+
+// No ball is in two overs, or falls between them.
+pub proof fn overs_meet(over: Over, next: Over, number: Int, log: [Entry]) {
+  require is_over_in(over, number, log) and is_over_in(next, number + 1, log)
+
+  claim next.start == over.end
 }
 
 // Before there were insertions and removals, a checkpoint's `replay_from` was just where the log

@@ -137,6 +137,12 @@ fn run(folder: Path, command: Command) -> Text {
     any store.score(at) returned score { at == folder and result == "{score.totals.summary()}\n" }
   }
 
+  claim if succeeds and command is :over(number) {
+    any store.look_up_over(at, asked) returned found {
+      at == folder and asked == number and result == "{found.over.summary()}\n"
+    }
+  }
+
   // No score is shown without its warnings.
   claim after store.score(_) returned score { warn(score.warnings) called }
   claim after store.look_up_over(_, _) returned found { warn(found.warnings) called }
