@@ -702,6 +702,23 @@ test "a ball is acknowledged if the checkpoints are a link to the log" {
   })
 }
 
+test "a ball doesn't harm another innings' log that the checkpoints are a link to" {
+  is_symbolic = each(true, false)
+  with_singles(3, () => {
+    for command in ["start", "ball 4"] { expect run_command("game/sub {command}").exit_code == 0 }
+    main_host().run_function(() => if is_symbolic {
+      file_details.make_symlink("sub/balls.log", "game/checkpoints")
+    } else {
+      file_details.make_hard_link("game/sub/balls.log", "game/checkpoints")
+    })
+
+    outcome = run_command("game ball 1")
+    expect run_command("game/sub score").stdout == "4/0 in 0.1 overs (1 ball)\n"
+    expect outcome.exit_code == 0 and outcome.stdout == "saved ball 4: 4/0 in 0.4 overs (4 balls)\n"
+    expect outcome.stderr.contains("the ball is saved, but the checkpoints couldn't be updated")
+  })
+}
+
 // The checkpoints' bytes depend on when they were rebuilt, so they're judged by the score they
 // give.
 fn check_crashes(command: Str) {
