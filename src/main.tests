@@ -6,6 +6,7 @@ import server/scenarios {
   CommandResult, check_all_or_nothing, check_concurrent, main_host, power_loss, read_file_bytes,
   remove_file, run_command, set_disk_fault, start_command, write_file,
 }
+import system
 import ./records
 
 with scenarios
@@ -716,6 +717,43 @@ test "a ball doesn't harm another innings' log that the checkpoints are a link t
     expect run_command("game/sub score").stdout == "4/0 in 0.1 overs (1 ball)\n"
     expect outcome.exit_code == 0 and outcome.stdout == "saved ball 4: 4/0 in 0.4 overs (4 balls)\n"
     expect outcome.stderr.contains("the ball is saved, but the checkpoints couldn't be updated")
+  })
+}
+
+// Between them, these leave the checkpoints alone, add to them, rebuild them and cut them short.
+const commands_after_ten_balls: List<Text> = [
+  "ball 4", "ball 4", "score", "over 2", "amend 1 2", "remove 12", "insert 12 3", "over 2", "balls",
+  "history",
+]
+
+test "no command changes a file that the checkpoints are a link to, and scoring goes on" {
+  (is_symbolic, name) = each(
+    (each(true, false), each("sub/balls.log", "sub/checkpoints", "backup", "notes", "empty")),
+    (true, "missing"),
+  )
+  with_singles(10, () => {
+    for folder in ["plain", "game/sub"] {
+      write_file("{folder}/balls.log", contents(log))
+      write_file("{folder}/checkpoints", contents(checkpoints))
+    }
+
+    write_file("game/backup", contents(checkpoints))
+    write_file("game/notes", "drinks at 15 overs")
+    write_file("game/empty", "")
+    remove_file(checkpoints)
+    target = system.any_path("/here/game/{name}")
+    main_host().run_function(() => if is_symbolic {
+      file_details.make_symlink(target, "game/checkpoints")
+    } else {
+      file_details.make_hard_link(target, "game/checkpoints")
+    })
+
+    before = read_file_bytes("game/{name}")
+    for command in commands_after_ten_balls {
+      outcome = run_command("game {command}")
+      expect read_file_bytes("game/{name}") == before
+      expect outcome.exit_code == 0 and outcome.stdout == run_command("plain {command}").stdout
+    }
   })
 }
 
