@@ -18,6 +18,7 @@ None.
 12. `history` shows exactly the corrections that the score includes, oldest first, each with the number that its ball had at the time.
 13. `over` shows an over as its balls now stand, whatever is left in the checkpoints. Its line has a score, so rules 4 and 7 hold for it too.
 14. Looking up an over writes nothing.
+15. No command changes a file that `checkpoints` is a link to. If that's the innings' own log, it still gets its new entries, by rule 9.
 
 ## Other rules
 - The runs given include the penalty, so a wide or a no-ball adds none by itself, and one with 0 runs is refused.
@@ -37,8 +38,8 @@ None.
 - Scoring goes on, with no warning, over damage that's before the last checkpoint. `check` reports it, and no command repairs a log.
 - `over` reads every entry since the checkpoints that it uses were made, as any might be a correction. So damage in a later over can stop it, even where `score` works.
 - `ball` and the corrections have to be able to make files in the folder. After one that was killed or failed, the next needs room for a copy of the log, and a hard link to the old log no longer follows it.
-- If the checkpoints can't be written, are locked by another program or are a link to the log, the ball or correction is still saved, and the command warns and exits with 0. The warning begins "the ball is saved", or for `remove`, "the removal is saved". After that or a crash, reopening replays from an earlier checkpoint until the next ball or correction.
-- If the checkpoints exist but can't be read, or aren't a plain file, `score`, `over`, `ball` and the corrections replay the whole log, warn and exit with 0. `ball` and the corrections still try to write new ones. `check` exits with 3, or with 4 if the log is damaged too.
+- If the checkpoints can't be written, are locked by another program or have a second hard link, a ball or correction that would have changed them is still saved, and the command warns and exits with 0. The warning begins "the ball is saved", or for `remove`, "the removal is saved". After that or a crash, reopening replays from an earlier checkpoint until the next ball or correction.
+- If the checkpoints exist but can't be read, are a symbolic link or aren't a plain file, `score`, `over`, `ball` and the corrections replay the whole log, warn and exit with 0. `ball` and the corrections still try to write new ones. `check` exits with 3, or with 4 if the log is damaged too.
 - The log is the truth. If an older copy of it is restored, the checkpoints that came after that copy aren't used for the score, but do bring the report of a lost end.
 - For that report, a checkpoint is intact if its own checksum is right, even if it's stale, out of place or from another innings. The line's words are fixed, so it can say "1 entries".
 - `balls` and `history` never give that report, and show what the log still has.

@@ -1,5 +1,6 @@
 // The file of checkpoints, which has a record for each finished over, in order. Any record in it
 // may be torn, stale or from another log, so each is checked when it's used.
+import file_details
 import io
 import ./innings { Checkpoint, Entry, was_made_from }
 import ./log_file
@@ -59,12 +60,20 @@ pub spec fn are_records_of(added: [u8], checkpoints: [Checkpoint], log_checksum:
   }
 }
 
+// Like `io.stat`, but fails for a symbolic link, without looking where it leads.
+fn stat_unless_link(path: Path) -> io.Stat? {
+  found = try io.stat_no_follow(path)
+  if found.kind is :link { fail io.error(path, :link) }
+  found
+}
+
 // Returns none if there's no such file.
 pub fn open(path: Path) -> io.File? {
   claim never uses files except [files.read]
   claim if succeeds and result is some(file) { file.name == path.display() }
   claim if succeeds and result is none { io.open failed io.Error { reason: :missing, .. } }
 
+  _ = stat_unless_link(path) catch error { fail Unreadable { error } }
   file = io.open(path) catch error {
     if error.reason is :missing { return none }
     fail Unreadable { error }
@@ -165,12 +174,19 @@ fn encode_all(checkpoints: [Checkpoint], log_checksum: u32) -> List<u8> {
   added
 }
 
+// Whether the open file has this name and no other, so that changing it changes nothing else.
+fn is_only_name(path: Path, file: io.File) -> Bool {
+  opened = file_details.metadata_of(file)
+  named = file_details.metadata(path, follow: false) else return false
+  named.is_same_file(opened) and named.links == 1
+}
+
 // Discards all but the first `kept` checkpoints, and adds those that were made from the log that
 // ends at `end`.
 //
 // The caller has the log's lock, so no other command has this file's. If it's taken, another
 // program has it, or this file is the log itself under a second name. Either way, this fails with
-// `busy` and changes nothing.
+// `busy` and changes nothing. It also fails rather than write through a link of either kind.
 pub fn replace_after(path: Path, kept: Size, checkpoints: [Checkpoint], end: log_file.End) {
   claim before io.open_appender(opened, _, wait, _) { opened == path and wait == 0s }
   claim before io.Appender.cut_to(_, size) { size == kept * checkpoint_bytes }
@@ -178,10 +194,21 @@ pub fn replace_after(path: Path, kept: Size, checkpoints: [Checkpoint], end: log
     file.size == kept * checkpoint_bytes and are_records_of(added, checkpoints, end.checksum)
   }
 
+  // It changes only a file that has this very name, and no other.
+  claim before io.Appender.add(_, _) { io.Appender.cut_to returned _ }
+  claim before io.Appender.cut_to(_, _) {
+    any file_details.metadata(at, follow) returned some(named) {
+      at == path
+        and not follow
+        and named.links == 1
+        and any file_details.metadata_of(_) returned opened { named.is_same_file(opened) }
+    }
+  }
+
   // It writes unless there's nothing to add and nothing to discard.
   claim if succeeds {
     io.Appender.add returned _
-      or (checkpoints.is_empty() and any io.stat(at) returned found {
+      or (checkpoints.is_empty() and any io.stat_no_follow(at) returned found {
         at == path and (found?.size else 0) == kept * checkpoint_bytes
       })
   }
@@ -199,10 +226,15 @@ pub fn replace_after(path: Path, kept: Size, checkpoints: [Checkpoint], end: log
   ]
 
   kept_bytes = kept * checkpoint_bytes
-  if checkpoints.is_empty() and (io.stat(path)?.size else 0) == kept_bytes { return }
+  size = stat_unless_link(path)?.size else 0
+  if checkpoints.is_empty() and size == kept_bytes { return }
 
   added = encode_all(checkpoints, end.checksum)
   var file = io.open_appender(path, wait: 0s)
+  if not is_only_name(path, file.file) {
+    fail io.Error { path: "{file.file.name} (which is a link to another file)", reason: :denied }
+  }
+
   file.cut_to(kept_bytes)
   file.add(added)
   file.sync()

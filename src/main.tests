@@ -560,15 +560,25 @@ test "checkpoints that can't be read are a file error only for check" {
   })
 }
 
-type Obstacle = empty_folder | pipe | link_to_itself | link_to_folder | no_permission
+type Obstacle =
+  | empty_folder
+  | pipe
+  | link_to_itself
+  | link_to_folder
+  | link_to_backup
+  | broken_link
+  | no_permission
 
 fn replace_checkpoints(obstacle: Obstacle) {
+  write_file("game/backup", contents(checkpoints))
   remove_file(checkpoints)
   main_host().run_function(() => match obstacle {
     :empty_folder => io.make_folders("game/checkpoints")
     :pipe => file_details.make_pipe("game/checkpoints", 0x1a4)
     :link_to_itself => file_details.make_symlink("checkpoints", "game/checkpoints")
     :link_to_folder => file_details.make_symlink(".", "game/checkpoints")
+    :link_to_backup => file_details.make_symlink("backup", "game/checkpoints")
+    :broken_link => file_details.make_symlink("missing", "game/checkpoints")
     :no_permission => {
       io.save("game/checkpoints", [])
       file_details.chmod("game/checkpoints", 0)
@@ -699,6 +709,8 @@ test "a ball is acknowledged if the checkpoints are a link to the log" {
     expect process.stdout() == "saved ball 3: 6/0 in 0.3 overs (3 balls)\n"
     expect process.stderr().contains("the checkpoints couldn't be updated")
     expect contents(log).starts_with(before)
+    expect_file_error("check", checkpoints)
+    main_host().run_function(() => io.remove("game/checkpoints"))
     expect scorer("check").starts_with("ok: 6/0 in 0.3 overs (3 balls)")
   })
 }
@@ -717,6 +729,19 @@ test "a ball doesn't harm another innings' log that the checkpoints are a link t
     expect run_command("game/sub score").stdout == "4/0 in 0.1 overs (1 ball)\n"
     expect outcome.exit_code == 0 and outcome.stdout == "saved ball 4: 4/0 in 0.4 overs (4 balls)\n"
     expect outcome.stderr.contains("the ball is saved, but the checkpoints couldn't be updated")
+  })
+}
+
+test "checkpoints with a second hard link are read, and only a change to them brings a warning" {
+  with_singles(10, () => {
+    main_host().run_function(() => file_details.make_hard_link("game/checkpoints", "game/backup"))
+    expect scorer("ball 1") == "saved ball 11: 11/0 in 1.5 overs (11 balls)\n"
+    expect warned("ball 1") == "saved ball 12: 12/0 in 2.0 overs (12 balls)\n"
+    expect scorer("check").ends_with("replays 6 balls from the checkpoint after over 1\n")
+
+    main_host().run_function(() => io.remove("game/backup"))
+    _ = scorer("ball 1")
+    expect scorer("check").ends_with("replays 1 ball from the checkpoint after over 2\n")
   })
 }
 

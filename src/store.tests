@@ -310,13 +310,20 @@ test "whoever has the checkpoints' lock, a ball is saved at once and the log is 
     each<(Int, Request)>((5, :bowl(single)), (11, :bowl(single)), (7, :amend(1, wide)))
   start_with_singles(count)
   if each(false, true) { io.save(mark_path(game), []) }
-  _held = tangle_checkpoints(each(Tangle.all))
+  tangle = each(Tangle.all)
+  _held = tangle_checkpoints(tangle)
 
   before = io.read(log_path(game))
   :whole(saved) = tasks.within(1s, () => record(game, request)) else panic("it hung")
 
   after = io.read(log_path(game))
   expect after.starts_with(before) and after.size == before.size + entry_bytes
+  if tangle is :link_to_log {
+    expect check(game) fails Unreadable { .. }
+    expect score(game).totals == saved.totals and saved.checkpoint_error is not none
+    return
+  }
+
   expect check(game).totals == saved.totals
 
   // It warns unless they're up to date, as they can be once a copy has parted a hard link.

@@ -30,3 +30,15 @@ expect 1 "scorer: there's no ball 4 to remove" game remove 4
 expect 0 'amended ball 2: 2 runs (was 1 run, wide)
 inserted ball 1: 1 run, wide
 removed ball 4: 0 runs, out' game history
+
+# Only the built program has limits, which add a paragraph if it follows a link out of the folder.
+echo mine > outside
+expect 0 'started a new innings' linked start
+ln -s ../outside linked/checkpoints
+link="\"linked/checkpoints\": it's a symbolic link, which isn't followed"
+expect 0 "scorer: the checkpoints couldn't be read, so the whole log was replayed: $link
+scorer: the ball is saved, but the checkpoints couldn't be updated: $link
+saved ball 1: 4/0 in 0.1 overs (1 ball)" linked ball 4
+expect 3 "scorer: $link" linked check
+expect 1 "scorer: there's already an innings there" linked start
+[ "$(cat outside)" = mine ]
