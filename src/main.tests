@@ -645,6 +645,17 @@ test "whichever file call fails, the checkpoints stop only check, and no loss pa
   })
 }
 
+test "a failed read of the checkpoints during a ball doesn't hide a lost end" {
+  with_singles(18, () => {
+    cut_log(8 * 16)
+    outcome =
+      simulate(replay: "error(Disk.read_at, 4, failed(other))", () => run_command("game ball 1"))
+    expect outcome.exit_code == 0 and outcome.stdout == "saved ball 9: 9/0 in 1.3 overs (9 balls)\n"
+    expect outcome.stderr.starts_with("scorer: the checkpoints couldn't be read")
+    expect run_command("game check") == CommandResult { exit_code: 4, stderr: lost_end(9, 18) }
+  })
+}
+
 test "a log that can't be read is a file error" {
   with_singles(7, () => {
     main_host().edit_disk(disk => { disk.denied = [log] })

@@ -42,3 +42,14 @@ saved ball 1: 4/0 in 0.1 overs (1 ball)" linked ball 4
 expect 3 "scorer: $link" linked check
 expect 1 "scorer: there's already an innings there" linked start
 [ "$(cat outside)" = mine ]
+
+# A report that can't be written leaves the checkpoints that show the loss.
+expect 0 'started a new innings' cut start
+for _ in 1 2 3 4 5 6; do "$PROGRAM" cut ball 1 > /dev/null; done
+truncate -s 32 cut/balls.log
+"$PROGRAM" cut ball 1 > saved 2> /dev/full
+"$PROGRAM" cut ball 1 >> saved 2>&-
+[ "$(cat saved)" = 'saved ball 3: 3/0 in 0.3 overs (3 balls)
+saved ball 4: 4/0 in 0.4 overs (4 balls)' ]
+expect 4 'scorer: the log has lost its end: it has 4 entries, but a checkpoint was made from 6' \
+  cut check
