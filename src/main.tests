@@ -656,6 +656,20 @@ test "a failed read of the checkpoints during a ball doesn't hide a lost end" {
   })
 }
 
+test "whatever befalls a ball or a correction, a lost end is reported by it or by the next check" {
+  command = each("ball 4", "amend 1 4", "insert 7 4", "remove 7")
+  with_singles(12, () => {
+    cut_log(8 * 16)
+    outcome = simulate(() => run_command("game {command}"))
+    if not outcome.stderr.contains(lost_end(8, 12)) {
+      is_saved = run_command("game score").stdout != "8/0 in 1.2 overs (8 balls)\n"
+      entries = if is_saved { 9 } else { 8 }
+      expect run_command("game check")
+        == CommandResult { exit_code: 4, stderr: lost_end(entries, 12) }
+    }
+  })
+}
+
 test "a log that can't be read is a file error" {
   with_singles(7, () => {
     main_host().edit_disk(disk => { disk.denied = [log] })
