@@ -10,7 +10,7 @@ None.
 4. A checkpoint is never used once a ball in it has been amended, removed or moved up by an insertion, even if the crash came right after the correction was saved.
 5. An over is six legal balls. Wides and no-balls add their runs and wickets, but don't count toward the six.
 6. Each finished over gets a checkpoint, an over that's no longer finished has none, and reopening replays only the balls since the last one.
-7. If a checkpoint shows that saved balls are gone, `check` never says "ok", and no score is shown without the report.
+7. If the last intact checkpoint shows that saved balls are gone, `check` never says "ok", and no score is shown without the report, unless standard error can't take it.
 8. A kill, a power cut, a half-written ball or a removal never brings that report.
 9. Trouble with the checkpoints alone never stops me scoring, and never harms the log.
 10. An insertion or a removal is wholly there or not there at all, and never loses, repeats, changes or reorders another ball.
@@ -19,6 +19,7 @@ None.
 13. `over` shows an over as its balls now stand, whatever is left in the checkpoints. Its line has a score, so rules 4 and 7 hold for it too.
 14. Looking up an over writes nothing.
 15. No command changes a file that `checkpoints` is a link to. If that's the innings' own log, it still gets its new entries, by rule 9.
+16. No checkpoint that shows a lost end is discarded until the report has been written out. Checkpoints that couldn't be read are left as they are.
 
 ## Other rules
 - The runs given include the penalty, so a wide or a no-ball adds none by itself, and one with 0 runs is refused.
@@ -39,8 +40,9 @@ None.
 - `over` reads every entry since the checkpoints that it uses were made, as any might be a correction. So damage in a later over can stop it, even where `score` works.
 - `ball` and the corrections have to be able to make files in the folder. After one that was killed or failed, the next needs room for a copy of the log, and a hard link to the old log no longer follows it.
 - If the checkpoints can't be written, are locked by another program or have a second hard link, a ball or correction that would have changed them is still saved, and the command warns and exits with 0. The warning begins "the ball is saved", or for `remove`, "the removal is saved". After that or a crash, reopening replays from an earlier checkpoint until the next ball or correction.
-- If the checkpoints exist but can't be read, are a symbolic link or aren't a plain file, `score`, `over`, `ball` and the corrections replay the whole log, warn and exit with 0. `ball` and the corrections still try to write new ones. `check` exits with 3, or with 4 if the log is damaged too.
+- If the checkpoints exist but can't be read, are a symbolic link or aren't a plain file, `score`, `over`, `ball` and the corrections replay the whole log, warn and exit with 0. `ball` and the corrections then always warn that they couldn't be updated, too. `check` exits with 3, or with 4 if the log is damaged too.
 - The log is the truth. If an older copy of it is restored, the checkpoints that came after that copy aren't used for the score, but do bring the report of a lost end.
 - For that report, a checkpoint is intact if its own checksum is right, even if it's stale, out of place or from another innings. The line's words are fixed, so it can say "1 entries".
+- A ball or a correction that's waiting to write that report keeps no other command out. If another has the innings or has added to it by the time it's written, the first warns that the checkpoints couldn't be updated, and the report may come again.
 - `balls` and `history` never give that report, and show what the log still has.
 - A `score`, `over`, `ball` or correction that fails or is refused gives only its own error, even if the ball or the over that it names went with a lost end. `check` reports a lost end ahead of damage further back in the log.

@@ -96,6 +96,11 @@ pub fn find_end(file: io.File) -> End {
   End { size, checksum: checksum_at(file, size) }
 }
 
+// Whether the file has the entries up to `end`, and nothing after them.
+pub fn ends_at(file: io.File, end: End) -> Bool {
+  file.size() == end.size * entry_bytes and checksum_at(file, end.size) == end.checksum
+}
+
 // Reads the entries from position `from` to the end.
 pub fn read(file: io.File, from: Size, end: End) -> List<Entry> {
   claim never uses files except [files.read]

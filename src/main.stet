@@ -2,18 +2,35 @@
 import cli
 import io
 import system
+import unix { Stderr }
 import ./checkpoint_file
 import ./innings { Correction }
 import ./log_file
 import ./scoring { Ball, Kind, counted }
 import ./store
 
-// Only `start` and `record` write, and the log isn't read until it's locked.
-claim never uses files except [files.read, io.File.lock, store.start, store.record]
+// Only these three write, and the log isn't read until it's locked.
+claim never uses files except [
+  files.read,
+  io.File.lock,
+  store.start,
+  store.record,
+  store.finish_rebuild,
+]
 
 claim before log_file.find_end(log) {
   (any io.File.lock(locked, _, _) returned _ { locked.name == log.name })
     or (any io.open_appender(_, _, _, _) returned turn { turn.file.name == log.name })
+}
+
+// Checkpoints that show a loss are replaced only once its report has been written out.
+claim before store.finish_rebuild(folder, rebuild) {
+  any store.record(at, _) returned saved {
+    at == folder
+      and saved.postponed == some(rebuild)
+      and saved.warnings.lost_end is some(lost)
+      and report_loss(lost) returned true
+  }
 }
 
 // Keeps the score of a cricket innings in the folder INNINGS.
@@ -56,21 +73,37 @@ fn describe_loss(lost: store.LostEnd) -> Text {
     + "but a checkpoint was made from {lost.checkpointed}"
 }
 
-fn warn(warnings: store.Warnings) {
-  claim if warnings.lost_end is some(lost) { describe_loss(lost) called and Log.line called }
-
-  if warnings.lost_end is some(lost) {
-    Log.line("scorer: {system.unquoted_line(describe_loss(lost))}")
+// Returns whether the whole line was written, which `Log.line` wouldn't say.
+fn report_loss(lost: store.LostEnd) -> Bool {
+  claim any Stderr.write(line) returned outcome {
+    line == "scorer: {describe_loss(lost)}\n".bytes and result == (outcome is :done)
   }
 
+  Stderr.write("scorer: {describe_loss(lost)}\n") is :done
+}
+
+// Returns whether it reported a lost end.
+fn warn(warnings: store.Warnings) -> Bool {
+  claim if warnings.lost_end is some(lost) { report_loss(lost) called }
+
+  has_reported_loss = warnings.lost_end is some(lost) and report_loss(lost)
   if warnings.unreadable is some(e) {
     Log.line("scorer: the checkpoints couldn't be read, so the whole log was replayed: {e}")
   }
+
+  has_reported_loss
 }
 
-fn acknowledge(saved: store.Saved) -> Text {
-  warn(saved.warnings)
-  if saved.checkpoint_error is some(e) {
+// Saves a ball or a correction, and returns its acknowledgment.
+fn save(folder: Path, request: store.Request) -> Text {
+  saved = store.record(folder, request)
+  has_reported_loss = warn(saved.warnings)
+  var checkpoint_error = saved.checkpoint_error
+  if has_reported_loss and saved.postponed is some(rebuild) {
+    store.finish_rebuild(folder, rebuild) catch e { checkpoint_error = e }
+  }
+
+  if checkpoint_error is some(e) {
     what = if saved.correction is some(:removed(_, _)) { "removal" } else { "ball" }
     Log.line("scorer: the {what} is saved, but the checkpoints couldn't be updated: {e}")
   }
@@ -113,7 +146,7 @@ fn describe_correction(correction: Correction) -> Text {
   }
 }
 
-// Returns what to print. Nothing is printed until the work is done and the files are unlocked.
+// Returns what to print. Nothing is printed while the files are locked.
 fn run(folder: Path, command: Command) -> Text {
   // What's recorded is what the command asked for, once, and it's acknowledged just when it's
   // saved.
@@ -153,18 +186,18 @@ fn run(folder: Path, command: Command) -> Text {
       store.start(folder)
       "started a new innings\n"
     }
-    :ball(delivery) => acknowledge(store.record(folder, :bowl(delivery.ball())))
-    :amend(number, delivery) => acknowledge(store.record(folder, :amend(number, delivery.ball())))
-    :insert(number, delivery) => acknowledge(store.record(folder, :insert(number, delivery.ball())))
-    :remove(number) => acknowledge(store.record(folder, :remove(number)))
+    :ball(delivery) => save(folder, :bowl(delivery.ball()))
+    :amend(number, delivery) => save(folder, :amend(number, delivery.ball()))
+    :insert(number, delivery) => save(folder, :insert(number, delivery.ball()))
+    :remove(number) => save(folder, :remove(number))
     :score => {
       score = store.score(folder)
-      warn(score.warnings)
+      _ = warn(score.warnings)
       "{score.totals.summary()}\n"
     }
     :over(number) => {
       found = store.look_up_over(folder, number)
-      warn(found.warnings)
+      _ = warn(found.warnings)
       "{found.over.summary()}\n"
     }
     :balls => scoring.scorecard(store.list_balls(folder))

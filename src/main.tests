@@ -661,6 +661,7 @@ test "whatever befalls a ball or a correction, a lost end is reported by it or b
   with_singles(12, () => {
     cut_log(8 * 16)
     outcome = simulate(() => run_command("game {command}"))
+    power_loss()  // This settles whether an entry that was never acknowledged is there.
     if not outcome.stderr.contains(lost_end(8, 12)) {
       is_saved = run_command("game score").stdout != "8/0 in 1.2 overs (8 balls)\n"
       entries = if is_saved { 9 } else { 8 }

@@ -37,6 +37,9 @@ pub data Warnings { lost_end: LostEnd? = none, unreadable: io.Error? = none }
 pub data Score { totals: Totals, warnings: Warnings }
 pub data FoundOver { over: Over, warnings: Warnings }
 
+// The change to the checkpoints that's due once the log ends at `end`.
+pub type Rebuild { kept: Size, checkpoints: List<Checkpoint>, end: log_file.End }
+
 // What the scorer is told once an entry is safe on disk. If the checkpoints couldn't be brought up
 // to date, the next ball or correction tries again.
 pub data Saved {
@@ -45,6 +48,7 @@ pub data Saved {
   totals: Totals,
   warnings: Warnings,
   checkpoint_error: io.Error? = none,
+  postponed: Rebuild? = none,  // This would discard the only sign of `warnings.lost_end`.
 }
 
 // `checkpoint` has the totals that reopening starts from.
@@ -177,6 +181,11 @@ pub fn start(folder: Path) {
   }
 }
 
+// Until the open file is locked, a writer may put a copy in its place.
+fn is_log_of(folder: Path, log: io.File) -> Bool {
+  io.stat(log_path(folder)) is some(named) and named.is_same_file(log.stat())
+}
+
 // Writers wait until the file is closed, so a reader never sees part of a change.
 fn open_to_read(folder: Path) -> io.File {
   claim if succeeds { result.name == log_path(folder).display() }
@@ -191,9 +200,8 @@ fn open_to_read(folder: Path) -> io.File {
       fail Refusal.not_started
     }
 
-    // During the wait, a writer may put a copy in the log's place.
     log.lock(shared: true)
-    if io.stat(log_path(folder)) is some(named) and named.is_same_file(log.stat()) { return log }
+    if is_log_of(folder, log) { return log }
   }
 }
 
@@ -640,6 +648,19 @@ spec fn are_checkpoints_after(kept: Int, checkpoints: [Checkpoint], log: [Entry]
     }
 }
 
+// Whether it keeps the checkpoints up to one that's still good after the entry that was just saved,
+// and has a new one for each later over.
+spec fn is_due(kept: Int, checkpoints: [Checkpoint], end: log_file.End, folder: Path) -> Bool {
+  any log_file.append(_, _, entry) returned new_end {
+    end == new_end and every files: Files {
+      if folder_holds(folder, files) {
+        can_keep(kept, files, entry)
+          and are_checkpoints_after(kept, checkpoints, files.log + [entry])
+      }
+    }
+  }
+}
+
 // Saves a new ball or a correction.
 pub fn record(folder: Path, request: Request) -> Saved {
   // It's reported as saved just when the log has it, and no checkpoint gets ahead of the log.
@@ -716,20 +737,38 @@ pub fn record(folder: Path, request: Request) -> Saved {
   }
 
   // The checkpoints are kept up to one that's still good, and each later over gets a new one.
+  // That's put off only for a lost end, and left undone only with an error.
   claim if succeeds {
-    (result.checkpoint_error is none) == (checkpoint_file.replace_after returned _)
+    (result.checkpoint_error is none and result.postponed is none)
+      == (checkpoint_file.replace_after returned _)
   }
 
-  claim if succeeds { checkpoint_file.replace_after called }
-  claim before checkpoint_file.replace_after(path, kept, checkpoints, end) {
-    path == checkpoints_path(folder) and any log_file.append(_, _, entry) returned new_end {
-      end == new_end and every files: Files {
-        if folder_holds(folder, files) {
-          can_keep(kept, files, entry)
-            and are_checkpoints_after(kept, checkpoints, files.log + [entry])
-        }
-      }
+  claim if succeeds and result.warnings.unreadable is none {
+    if result.warnings.lost_end is none {
+      checkpoint_file.replace_after called
+    } else {
+      result.postponed is not none
     }
+  }
+
+  claim before checkpoint_file.replace_after(path, kept, checkpoints, end) {
+    path == checkpoints_path(folder) and is_due(kept, checkpoints, end, folder)
+  }
+
+  claim if succeeds and result.postponed is some(rebuild) {
+    result.warnings.lost_end is not none
+      and is_due(rebuild.kept, rebuild.checkpoints, rebuild.end, folder)
+  }
+
+  // It never changes checkpoints that show a loss, or that it couldn't read.
+  claim before checkpoint_file.replace_after(_, _, _, _) {
+    every files: Files {
+      if folder_holds(folder, files) { is_loss_in(none, files) }
+    }
+  }
+
+  claim if succeeds and result.warnings.unreadable is not none {
+    checkpoint_file.replace_after never called and result.postponed is none
   }
 
   var log = open_to_write(folder)
@@ -748,15 +787,49 @@ pub fn record(folder: Path, request: Request) -> Saved {
     if folder_holds(folder, files) { warns_of_loss(saved.warnings, files) }
   }
 
-  path = checkpoints_path(folder)
-  checkpoint_file.replace_after(
-    path,
-    current.base.overs(),
-    current.new_checkpoints(),
-    new_end,
-  ) catch e {
-    saved.checkpoint_error = e
+  kept = current.base.overs()
+  if warnings.unreadable is some(e) {
+    saved.checkpoint_error = e  // They may show a loss, so they're left as they are.
+  } else if warnings.lost_end is not none {
+    saved.postponed = Rebuild { kept, checkpoints: current.new_checkpoints(), end: new_end }
+  } else {
+    path = checkpoints_path(folder)
+    checkpoint_file.replace_after(path, kept, current.new_checkpoints(), new_end) catch e {
+      saved.checkpoint_error = e
+    }
   }
 
   saved
+}
+
+// Replaces the checkpoints that showed a lost end, once that has been reported. It takes a turn of
+// its own, so that a report that nobody is reading can't keep other commands out. If one of them
+// has the lock or has added to the log, this fails and changes nothing.
+pub fn finish_rebuild(folder: Path, rebuild: Rebuild) {
+  claim never uses files except [
+    files.read,
+    io.open_to_write,
+    io.File.lock,
+    checkpoint_file.replace_after,
+  ]
+  claim before io.open_to_write(path, create, _) { path == log_path(folder) and not create }
+  claim before io.File.lock(_, wait, _) { wait == 0s }
+  claim succeeds == (checkpoint_file.replace_after returned _)
+  claim before checkpoint_file.replace_after(path, kept, checkpoints, end) {
+    path == checkpoints_path(folder)
+      and kept == rebuild.kept
+      and checkpoints == rebuild.checkpoints
+      and end == rebuild.end
+      and io.File.lock returned _
+      and log_file.ends_at(_, end) returned true
+  }
+
+  log = io.open_to_write(log_path(folder), create: false)
+  log.lock(wait: 0s)
+  if not (is_log_of(folder, log) and log_file.ends_at(log, rebuild.end)) {
+    fail log.error(:changed)
+  }
+
+  path = checkpoints_path(folder)
+  checkpoint_file.replace_after(path, rebuild.kept, rebuild.checkpoints, rebuild.end)
 }

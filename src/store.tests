@@ -251,6 +251,25 @@ test "a restored log doesn't use the checkpoints made after it, however far it t
   expect_up_to_date(record(game, :bowl(single)), balls + [single])
 }
 
+test "a rebuild that was put off neither waits for another command, nor undoes its work" {
+  start_with_singles(18)
+  io.open_to_write(log_path(game)).resize(11 * entry_bytes)
+  before = saved_checkpoints()
+  first = record(game, :bowl(single)).postponed else panic("the log has lost its end")
+  {
+    _reader = open_to_read(game)
+    expect finish_rebuild(game, first) fails io.Error { reason: :busy, .. }
+  }
+
+  saved = record(game, :amend(1, wide))
+  expect saved.warnings.lost_end == LostEnd { entries: 12, checkpointed: 18 }
+  expect saved_checkpoints() == before
+
+  finish_rebuild(game, saved.postponed else panic("the log has lost its end"))
+  expect finish_rebuild(game, first) fails io.Error { reason: :changed, .. }
+  expect_up_to_date(saved, [wide] + List.filled(11, single))
+}
+
 test "an innings that can be started works, and harms nothing that was in its folder" {
   // This finds the names that an innings uses, even after a failure.
   start_with_singles(7)

@@ -107,6 +107,36 @@ def test_log_moved_during_wait():
     assert process.returncode == 1 and os.listdir("moved") == []
 
 
+def test_report_that_nobody_reads(folder, is_killed):
+    run(folder, "start")
+    for _ in range(6):
+        run(folder, "ball", "1")
+    os.truncate(f"{folder}/balls.log", 2 * 16)
+
+    reader, writer = os.pipe()
+    room = fcntl.fcntl(writer, fcntl.F_GETPIPE_SZ)
+    os.write(writer, bytes(room))
+    command = [PROGRAM, folder, "ball", "1"]
+    process = subprocess.Popen(command, stdout=subprocess.PIPE, stderr=writer)
+    while process.poll() is None and os.path.getsize(f"{folder}/balls.log") == 2 * 16:
+        time.sleep(0.01)
+
+    # The ball is stuck on its report, but keeps neither this command nor the news from anyone.
+    checked = subprocess.run([PROGRAM, folder, "check"], capture_output=True, timeout=30)
+    assert checked.returncode == 4 and b"it has 3 entries" in checked.stderr, checked
+    if is_killed:
+        process.kill()
+        process.wait()
+        assert subprocess.run(checked.args, capture_output=True).stderr == checked.stderr
+    else:
+        os.read(reader, room)
+        assert process.communicate()[0].startswith(b"saved ball 3") and process.returncode == 0
+        assert b"it has 2 entries" in os.read(reader, room)
+        assert run(folder, "check").startswith("ok: 3/0")
+
+
 test_kills()
 test_scorers_at_once()
 test_log_moved_during_wait()
+test_report_that_nobody_reads("unread", is_killed=True)
+test_report_that_nobody_reads("read late", is_killed=False)
