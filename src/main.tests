@@ -337,8 +337,8 @@ test "an entry that has a good checksum but makes no sense is damage, even if it
 }
 
 fn lost_end(entries: Int, checkpointed: Int) -> Text {
-  "scorer: the log has lost its end: it has {entries} entries, "
-    + "but a checkpoint was made from {checkpointed}\n"
+  has = if entries == 1 { "1 entry" } else { "{entries} entries" }
+  "scorer: the log has lost its end: it has {has}, but a checkpoint was made from {checkpointed}\n"
 }
 
 fn cut_log(size: Int) { write_file(log, contents(log)[..size]) }
