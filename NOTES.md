@@ -42,7 +42,7 @@ None.
 - If the checkpoints can't be written, are locked by another program or have a second hard link, a ball or correction that would have changed them is still saved, and the command warns and exits with 0. The warning begins "the ball is saved", or for `remove`, "the removal is saved". After that or a crash, reopening replays from an earlier checkpoint until the next ball or correction.
 - If the checkpoints exist but can't be read, are a symbolic link or aren't a plain file, `score`, `over`, `ball` and the corrections replay the whole log, warn and exit with 0. `ball` and the corrections then always warn that they couldn't be updated, too. `check` exits with 3, or with 4 if the log is damaged too.
 - The log is the truth. If an older copy of it is restored, the checkpoints that came after that copy aren't used for the score, but do bring the report of a lost end.
-- For that report, a checkpoint is intact if its own checksum is right, even if it's stale, out of place or from another innings. The line's words are fixed, so it can say "1 entries".
+- For that report, a checkpoint is intact if its own checksum is right, even if it's stale, out of place or from another innings.
 - A ball or a correction that's waiting to write that report keeps no other command out. If another has the innings or has added to it by the time it's written, the first warns that the checkpoints couldn't be updated, and the report may come again.
 - `balls` and `history` never give that report, and show what the log still has.
 - A `score`, `over`, `ball` or correction that fails or is refused gives only its own error, even if the ball or the over that it names went with a lost end. `check` reports a lost end ahead of damage further back in the log.

@@ -69,7 +69,8 @@ fn Delivery.ball(self) -> Ball {
 }
 
 fn describe_loss(lost: store.LostEnd) -> Text {
-  "the log has lost its end: it has {lost.entries} entries, "
+  noun = if lost.entries == 1 { "entry" } else { "entries" }
+  "the log has lost its end: it has {lost.entries} {noun}, "
     + "but a checkpoint was made from {lost.checkpointed}"
 }
 
