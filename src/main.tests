@@ -455,6 +455,22 @@ test "an over comes with the report of a lost end, and one that was lost is refu
   })
 }
 
+const torn = "scorer: the log's last entry was half-written or damaged, and isn't counted\n"
+
+test "an amendment that's damaged at the end of the log doesn't go without a word" {
+  with_singles(8, () => {
+    checked = scorer("check")
+    _ = scorer("amend 7 6")
+    var damaged = contents(log)
+    damaged[8 * 16 + 8] ^= 1
+    write_file(log, damaged)
+    expect run_command("game check") == CommandResult { stdout: checked, stderr: torn }
+    expect run_command("game ball 4")
+      == CommandResult { stdout: "saved ball 9: 12/0 in 1.3 overs (9 balls)\n", stderr: torn }
+    expect scorer("check").starts_with("ok: 12/0")
+  })
+}
+
 test "a bad last entry is reported just if a checkpoint was made from it" {
   with_one_over(() => {
     var bytes = contents(log)
