@@ -471,6 +471,26 @@ test "an amendment that's damaged at the end of the log doesn't go without a wor
   })
 }
 
+test "however the last entry is bad, each command that succeeds adds just the warning" {
+  with_singles(8, () => {
+    good = contents(log)
+    _ = scorer("amend 7 6")
+    (saved, at) = (contents(checkpoints), good.size + each(0..16))
+    var bad = contents(log)
+    bad[at] ^= 1
+    if each(false, true) { bad.truncate(at + 1) }
+
+    for command in [
+      "score", "over 1", "balls", "history", "check", "ball 4", "amend 1 2", "insert 8 3",
+      "remove 1", "start", "over 2", "remove 9",
+    ] {
+      usual = run_on(good, saved, command)
+      stderr = if usual.exit_code == 0 { usual.stderr + torn } else { usual.stderr }
+      expect run_on(bad, saved, command) == CommandResult { ..usual, stderr }
+    }
+  })
+}
+
 test "a bad last entry is reported just if a checkpoint was made from it" {
   with_one_over(() => {
     var bytes = contents(log)
