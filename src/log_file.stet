@@ -8,8 +8,9 @@ import ./records { entry_bytes }
 // `position` counts the log's entries from 0.
 pub data Damaged { position: Size }
 
-// Where the log's whole entries end: their number, and a checksum of them all.
-pub data End { size: Size, checksum: u32 }
+// Where the log's whole entries end: their number, and a checksum of them all. With `is_torn`, a
+// bad record follows, which was half-written or has been damaged since.
+pub data End { size: Size, checksum: u32, is_torn: Bool = false }
 
 // In the claims, `contents` is the file's bytes, and `log` is the entries that they stand for.
 pub spec fn checksum_in(contents: [u8], size: Int) -> u32 {
@@ -39,6 +40,7 @@ pub spec fn is_end_of(end: End, contents: [u8], log: [Entry]) -> Bool {
   is_file_of(contents, log)
     and end.size == log.size
     and end.checksum == checksum_in(contents, log.size)
+    and end.is_torn == (contents.size > log.size * entry_bytes)
 }
 
 // The checksum of the first `size` entries, as the last of them gives it.
@@ -93,7 +95,7 @@ pub fn find_end(file: io.File) -> End {
 
   // Damage to one checksum makes the next record look torn too, and that one mustn't be cut off.
   if is_torn and size > 0 and not is_intact(file, size - 1) { fail Damaged { position: size - 1 } }
-  End { size, checksum: checksum_at(file, size) }
+  End { size, checksum: checksum_at(file, size), is_torn }
 }
 
 // Whether the file has the entries up to `end`, and nothing after them.

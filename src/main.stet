@@ -92,6 +92,10 @@ fn warn(warnings: store.Warnings) -> Bool {
     Log.line("scorer: the checkpoints couldn't be read, so the whole log was replayed: {e}")
   }
 
+  if warnings.is_torn {
+    Log.line("scorer: the log's last entry was half-written or damaged, and isn't counted")
+  }
+
   has_reported_loss
 }
 
@@ -177,10 +181,13 @@ fn run(folder: Path, command: Command) -> Text {
     }
   }
 
-  // No score is shown without its warnings.
+  // Nothing is shown without its warnings.
   claim after store.score(_) returned score { warn(score.warnings) called }
   claim after store.look_up_over(_, _) returned found { warn(found.warnings) called }
   claim after store.record(_, _) returned saved { warn(saved.warnings) called }
+  claim after store.list_balls(_) returned balls { warn(balls.warnings) called }
+  claim after store.history(_) returned corrections { warn(corrections.warnings) called }
+  claim after store.check(_) returned found { warn(found.warnings) called }
 
   match command {
     :start => {
@@ -201,9 +208,21 @@ fn run(folder: Path, command: Command) -> Text {
       _ = warn(found.warnings)
       "{found.over.summary()}\n"
     }
-    :balls => scoring.scorecard(store.list_balls(folder))
-    :history => store.history(folder).map(describe_correction).join("")
-    :check => describe(store.check(folder))
+    :balls => {
+      balls = store.list_balls(folder)
+      _ = warn(balls.warnings)
+      scoring.scorecard(balls.items)
+    }
+    :history => {
+      corrections = store.history(folder)
+      _ = warn(corrections.warnings)
+      corrections.items.map(describe_correction).join("")
+    }
+    :check => {
+      found = store.check(folder)
+      _ = warn(found.warnings)
+      describe(found)
+    }
   }
 }
 

@@ -491,15 +491,17 @@ test "however the last entry is bad, each command that succeeds adds just the wa
   })
 }
 
-test "a bad last entry is reported just if a checkpoint was made from it" {
+test "a bad last entry is a lost end just if a checkpoint was made from it" {
   with_one_over(() => {
     var bytes = contents(log)
     write_file(log, concat([bytes, [7, 0, 0, 0, 0, 0, 0, 0, 4]]))
-    expect scorer("check") == """
+    stdout = """
       ok: 374/3 in 1.0 overs (6 balls), with 0 amendments
       reopening replays 0 balls from the checkpoint after over 1
 
       """
+
+    expect run_command("game check") == CommandResult { stdout, stderr: torn }
 
     bytes[5 * 16 + 8] = 108
     write_file(log, bytes)
@@ -536,12 +538,13 @@ test "whatever the log has lost, it's reported just when the last intact checkpo
     for entries in [1, 5, 6, 11, 12, 14, 15] {
       for bad_bytes in [0, 9, 16] {
         cut = concat([whole[..entries * 16], List.filled(bad_bytes, u8(0))])
-        stderr = if entries < checkpointed { lost_end(entries, checkpointed) } else { "" }
+        lost = if entries < checkpointed { lost_end(entries, checkpointed) } else { "" }
+        stderr = if bad_bytes > 0 { lost + torn } else { lost }
         checked = run_on(cut, left, "check")
         if entries < checkpointed {
-          expect checked == CommandResult { exit_code: 4, stderr }
+          expect checked == CommandResult { exit_code: 4, stderr: lost }
         } else {
-          expect checked.exit_code == 0 and checked.stderr == ""
+          expect checked.exit_code == 0 and checked.stderr == stderr
         }
 
         for command in ["balls", "history"] {
@@ -887,7 +890,8 @@ test "a ball is saved completely or not at all over a torn entry and stale check
     _ = scorer("amend 8 5 --wide")
     write_file(checkpoints, stale)
     write_file(log, concat([contents(log), "torn"]))
-    expect scorer("score") == "16/0 in 1.5 overs (12 balls)\n"
+    expect run_command("game score")
+      == CommandResult { stdout: "16/0 in 1.5 overs (12 balls)\n", stderr: torn }
     check_crashes("game ball 4")
   })
 }
@@ -907,8 +911,8 @@ test "whatever fails during a run of commands, none that was acknowledged is los
     power_loss()
 
     // Each command has a digit of the total to itself, which shows whether it took effect.
-    score = scorer("score")
-    runs = score.cut('/').0.to_int() else panic("a score begins with the runs")
+    score = run_command("game score")
+    runs = score.stdout.cut('/').0.to_int() else panic("a score begins with the runs")
     took_effect = added_runs.map(added => runs / added % 10 == 1)
     for index, code in codes { expect took_effect[index] or code != 0 }
 
@@ -923,7 +927,9 @@ test "whatever fails during a run of commands, none that was acknowledged is los
       }
     }
 
-    expect score == "{expected}/0 in {legal_balls / 6}.{legal_balls % 6} overs ({balls} balls)\n"
+    stdout = "{expected}/0 in {legal_balls / 6}.{legal_balls % 6} overs ({balls} balls)\n"
+    is_torn = contents(log).size > (5 + took_effect.count(is_saved => is_saved)) * 16
+    expect score == CommandResult { stdout, stderr: if is_torn { torn } else { "" } }
   })
 }
 

@@ -31,11 +31,13 @@ pub type Refusal =
 pub data LostEnd { entries: Size, checkpointed: Size }
 
 // What reopening found wrong, though it didn't stop the command. With `unreadable`, the checkpoints
-// couldn't be read, so the whole log was replayed.
-pub data Warnings { lost_end: LostEnd? = none, unreadable: io.Error? = none }
+// couldn't be read, so the whole log was replayed. With `is_torn`, the log's last entry is bad, and
+// isn't counted.
+pub data Warnings { lost_end: LostEnd? = none, unreadable: io.Error? = none, is_torn: Bool = false }
 
 pub data Score { totals: Totals, warnings: Warnings }
 pub data FoundOver { over: Over, warnings: Warnings }
+pub data Listing<T> { items: List<T>, warnings: Warnings }
 
 // The change to the checkpoints that's due once the log ends at `end`.
 pub type Rebuild { kept: Size, checkpoints: List<Checkpoint>, end: log_file.End }
@@ -52,7 +54,7 @@ pub data Saved {
 }
 
 // `checkpoint` has the totals that reopening starts from.
-pub data Report { totals: Totals, corrections: Tally, checkpoint: Totals }
+pub data Report { totals: Totals, corrections: Tally, checkpoint: Totals, warnings: Warnings }
 
 // A checkpoint that passed for good doesn't lead to the totals of a full replay.
 pub data WrongCheckpoint { over: Size }
@@ -150,10 +152,17 @@ spec fn is_loss_in(found: LostEnd?, files: Files) -> Bool {
   }
 }
 
-// A loss can also be missed if the checkpoints couldn't be read, but then there's that warning.
+// Whether it warns just if the log's file has anything after the entries that are counted.
+spec fn warns_of_torn_entry(warnings: Warnings, files: Files) -> Bool {
+  warnings.is_torn == (files.log_bytes.size > files.log.size * records.entry_bytes)
+}
+
+// Whether it warns of a torn entry and of a lost end. A lost end can be missed if the checkpoints
+// couldn't be read, but then there's that warning.
 spec fn warns_of_loss(warnings: Warnings, files: Files) -> Bool {
-  is_loss_in(warnings.lost_end, files)
-    or (warnings.lost_end is none and warnings.unreadable is not none)
+  warns_of_torn_entry(warnings, files)
+    and (is_loss_in(warnings.lost_end, files)
+      or (warnings.lost_end is none and warnings.unreadable is not none))
 }
 
 spec fn has_failed_to_read_log() -> Bool {
@@ -376,7 +385,7 @@ fn recover_with_warnings(
     if succeeds and holds_up_to(folder, files, end) { starts_from_usable(result.0, files) }
   }
 
-  var warnings = Warnings {}
+  var warnings = Warnings { is_torn: end.is_torn }
   recovered = {
     warnings.lost_end = find_lost_end(folder, end)
     recover(folder, log, end, corrected)
@@ -504,24 +513,12 @@ pub fn look_up_over(folder: Path, number: Int) -> FoundOver {
   FoundOver { over, warnings }
 }
 
-pub fn list_balls(folder: Path) -> List<Ball> {
-  claim never uses files except [files.read, io.File.lock]
-  claim every files: Files {
-    if folder_holds(folder, files) {
-      if succeeds { result == balls_in(files.log) } else { fails io.Error or open_to_read failed _ }
-    }
-  }
-
-  log = open_to_read(folder)
-  replay_all(log, log_file.find_end(log)).replayed_balls()
-}
-
-pub fn history(folder: Path) -> List<Correction> {
+pub fn list_balls(folder: Path) -> Listing<Ball> {
   claim never uses files except [files.read, io.File.lock]
   claim every files: Files {
     if folder_holds(folder, files) {
       if succeeds {
-        result == innings.corrections_in(files.log)
+        result.items == balls_in(files.log) and warns_of_torn_entry(result.warnings, files)
       } else {
         fails io.Error or open_to_read failed _
       }
@@ -529,7 +526,28 @@ pub fn history(folder: Path) -> List<Correction> {
   }
 
   log = open_to_read(folder)
-  innings.history(log_file.read(log, 0, log_file.find_end(log)))
+  end = log_file.find_end(log)
+  items = replay_all(log, end).replayed_balls()
+  Listing { items, warnings: Warnings { is_torn: end.is_torn } }
+}
+
+pub fn history(folder: Path) -> Listing<Correction> {
+  claim never uses files except [files.read, io.File.lock]
+  claim every files: Files {
+    if folder_holds(folder, files) {
+      if succeeds {
+        result.items == innings.corrections_in(files.log)
+          and warns_of_torn_entry(result.warnings, files)
+      } else {
+        fails io.Error or open_to_read failed _
+      }
+    }
+  }
+
+  log = open_to_read(folder)
+  end = log_file.find_end(log)
+  items = innings.history(log_file.read(log, 0, end))
+  Listing { items, warnings: Warnings { is_torn: end.is_torn } }
 }
 
 fn add_up(entries: [Entry]) -> (Totals, Tally) {
@@ -544,6 +562,7 @@ pub fn check(folder: Path) -> Report {
       if succeeds {
         is_score_of(result.totals, balls_in(files.log))
           and innings.is_tally_of(result.corrections, innings.corrections_in(files.log))
+          and warns_of_torn_entry(result.warnings, files)
       } else {
         fails io.Error
           or fails Unreadable
@@ -575,7 +594,8 @@ pub fn check(folder: Path) -> Report {
   (totals, corrections) = add_up(log_file.read(log, 0, end))
   recovered = recover(folder, log, end)
   if recovered.totals() != totals { fail WrongCheckpoint { over: recovered.base.overs() } }
-  Report { totals, corrections, checkpoint: recovered.base }
+  warnings = Warnings { is_torn: end.is_torn }
+  Report { totals, corrections, checkpoint: recovered.base, warnings }
 }
 
 // The number of the ball that's to be corrected, or none for a new ball.

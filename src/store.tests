@@ -203,7 +203,7 @@ test "looking up an over leaves alone whatever a crash left behind" {
   io.open_to_write(log_path(game)).add("torn")
   io.save(mark_path(game), [])
   if each(false, true) { io.remove(checkpoints_path(game)) }
-  expect_overs_of(List.filled(12, single))
+  expect_overs_of(List.filled(12, single), is_torn: true)
 }
 
 test "the checkpoints that a command wrote survive a power cut" {
@@ -364,7 +364,7 @@ type Reader = score | list_balls | check
 fn count_balls(reader: Reader) -> Size {
   match reader {
     :score => score(game).totals.balls
-    :list_balls => list_balls(game).size
+    :list_balls => list_balls(game).items.size
     :check => check(game).totals.balls
   }
 }
@@ -388,7 +388,7 @@ test "history waits for a writer, so it never shows a correction that isn't save
   (corrections, _) = tasks.all(
     () => {
       _ = tasks.sleep(1s)
-      history(game)
+      history(game).items
     },
     () => write_and_take_back(1),
   )
@@ -569,9 +569,16 @@ test "whatever befalls two commands in a row, the next ball and its score surviv
   with Fs, Disk, FileInfo, FileControl = edit disk {
     saved = record(game, :bowl(Ball { runs: 4 }))
     Disk.restart(0)
-    balls = list_balls(game)
+    balls = list_balls(game).items
     expect model_totals(balls) == saved.totals and acknowledged.all(ball => balls.has(ball))
   }
+}
+
+fn expect_no_warning_but_torn_entry() {
+  found = check(game)
+  entries = found.totals.balls + found.corrections.amendments + 2 * found.corrections.removals
+  is_torn = io.read(log_path(game)).size > entries * entry_bytes
+  expect score(game).warnings == Warnings { is_torn }
 }
 
 test "no kill, disk error or power cut makes the log seem to have lost its end" {
@@ -588,9 +595,9 @@ test "no kill, disk error or power cut makes the log seem to have lost its end" 
   disk.garbles_torn_writes = true
   _ = record_with_mishap(edit disk, request, each(Mishap.all), each(0..most_changes))
   with Fs, Disk, FileInfo, FileControl = edit disk {
-    expect score(game).warnings == Warnings {}
+    expect_no_warning_but_torn_entry()
     Disk.restart(each(0..10))
-    expect score(game).warnings == Warnings {}
+    expect_no_warning_but_torn_entry()
   }
 }
 
@@ -631,10 +638,10 @@ fn model_overs(balls: [Ball]) -> List<Over> {
 }
 
 // Looks up every finished over and the one in progress, which must leave the files as they are.
-fn expect_overs_of(balls: [Ball]) {
+fn expect_overs_of(balls: [Ball], is_torn: Bool = false) {
   (overs, before) = (model_overs(balls), named_files())
   for index, over in overs {
-    expect look_up_over(game, index + 1) == FoundOver { over, warnings: Warnings {} }
+    expect look_up_over(game, index + 1) == FoundOver { over, warnings: Warnings { is_torn } }
   }
 
   expect look_up_over(game, overs.size + 1) fails :no_finished_over(_)
@@ -657,9 +664,10 @@ fn expect_up_to_date(saved: Saved, balls: [Ball]) {
   expect saved_checkpoints().size == overs * checkpoint_bytes
 }
 
-data Model { balls: List<Ball>, corrections: List<Correction> = [] }
+data Model { balls: List<Ball>, corrections: List<Correction> = [], is_torn: Bool = false }
 
 fn Model.carry_out(edit self, request: Request) {
+  @is_torn = false
   match request {
     :bowl(ball) => @balls.push(ball)
     :amend(number, ball) => {
@@ -701,6 +709,7 @@ fn take_step(step: Step, edit model: Model, backups: [List<u8>]) {
       record_and_crash(model.request_for(action))
       log = io.open_to_write(log_path(game))
       log.resize(log.size() - entry_bytes + written)
+      model.is_torn = written > 0
     }
     :cut_checkpoints(size) =>
       io.save(checkpoints_path(game), saved_checkpoints().first_items(Int(size)))
@@ -714,8 +723,9 @@ test "the score matches a plain list of the balls, whatever is left on disk" (st
   for step in steps {
     backups.push(saved_checkpoints())
     take_step(step, edit model, backups)
-    expect score(game) == Score { totals: model_totals(model.balls), warnings: Warnings {} }
-    expect list_balls(game) == model.balls and history(game) == model.corrections
-    expect_overs_of(model.balls)
+    warnings = Warnings { is_torn: model.is_torn }
+    expect score(game) == Score { totals: model_totals(model.balls), warnings }
+    expect list_balls(game).items == model.balls and history(game).items == model.corrections
+    expect_overs_of(model.balls, model.is_torn)
   }
 }
