@@ -303,6 +303,32 @@ test "a damaged log is reported by each command that needs that part, and left a
   })
 }
 
+fn flip_bit(at: Int) {
+  var bytes = contents(log)
+  bytes[at] ^= 1
+  write_file(log, bytes)
+}
+
+test "balls and history show what came before a damaged entry" {
+  with_singles(11, () => {
+    _ = scorer("amend 7 3 --out")
+    balls = scorer("balls")
+    for command in ["ball 4", "amend 1 5"] { _ = scorer(command) }
+    flip_bit(12 * 16 + 8)
+    damaged = failure(4, "the log is damaged at entry 13")
+    expect run_command("game balls") == CommandResult { ..damaged, stdout: balls }
+    expect run_command("game history")
+      == CommandResult { ..damaged, stdout: "amended ball 7: 3 runs, out (was 1 run)\n" }
+  })
+}
+
+test "check names the first damaged entry, even if the log's end can't be found" {
+  with_singles(14, () => {
+    for at in [2 * 16 + 8, 12 * 16 + 12] { flip_bit(at) }
+    expect run_command("game check") == failure(4, "the log is damaged at entry 3")
+  })
+}
+
 test "an over isn't shown past damage that could be a correction to it" {
   with_singles(18, () => {
     var damaged = contents(log)
@@ -461,9 +487,7 @@ test "an amendment that's damaged at the end of the log doesn't go without a wor
   with_singles(8, () => {
     checked = scorer("check")
     _ = scorer("amend 7 6")
-    var damaged = contents(log)
-    damaged[8 * 16 + 8] ^= 1
-    write_file(log, damaged)
+    flip_bit(8 * 16 + 8)
     expect run_command("game check") == CommandResult { stdout: checked, stderr: torn }
     expect run_command("game ball 4")
       == CommandResult { stdout: "saved ball 9: 12/0 in 1.3 overs (9 balls)\n", stderr: torn }
