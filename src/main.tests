@@ -329,6 +329,61 @@ test "check names the first damaged entry, even if the log's end can't be found"
   })
 }
 
+type Flaw = bad_body | bad_checksum | no_such_kind | no_such_ball
+
+// Gives the log's bytes with each flaw in the entry at its position, and no other.
+fn with_flaws(good: [u8], flaws: Map<Int, Flaw>) -> List<u8> {
+  var bytes = List<u8>(), previous = u32(0)
+  for position in 0..good.size / 16 {
+    flaw = flaws.get(position)
+    var body = copy good[position * 16..][..12]
+    if flaw is some(:no_such_kind) { body[10] = '?' }
+    if flaw is some(:no_such_ball) { body[0] = u8(50 + position) }
+
+    var record = records.seal(body, previous)
+    previous = records.checksum_of(record)
+    if flaw is some(:bad_body) { record[8] ^= 1 }
+    if flaw is some(:bad_checksum) { record[12] ^= 1 }
+    bytes.append(record)
+  }
+
+  bytes
+}
+
+test "whatever the damage, the first is named, and balls and history show all that came before it" {
+  (flaw, later_flaw) = (each(Flaw.all), each(Flaw.all))
+  commands = ["ball 4", "insert 1 2 --wide", "amend 2 0 --out", "remove 1", "ball 6"]
+  with_singles(0, () => {
+    var shown = List<Map<Text, Text>>()
+    for command in commands {
+      shown.push(Map.of_pairs([
+        ("balls", scorer("balls")),
+        ("history", scorer("history")),
+        ("check", ""),
+      ]))
+      _ = scorer(command)
+    }
+
+    good = contents(log)
+    for first in 0..commands.size - 1 {
+      message = if flaw is :no_such_ball {
+        "skips to ball {50 + first}"
+      } else {
+        "is damaged at entry {first + 1}"
+      }
+
+      // The last of these is past the end, which leaves just one flaw.
+      for later in first + 1..=commands.size {
+        damaged = with_flaws(good, Map.of_pairs([(first, flaw), (later, later_flaw)]))
+        for command, stdout in shown[first] {
+          expect run_on(damaged, [], command)
+            == CommandResult { ..failure(4, "the log {message}"), stdout }
+        }
+      }
+    }
+  })
+}
+
 test "an over isn't shown past damage that could be a correction to it" {
   with_singles(18, () => {
     var damaged = contents(log)
