@@ -35,7 +35,7 @@ None.
 - Commands on the same innings wait their turn without limit, so `check`s that keep overlapping can keep a ball out.
 - A command whose log goes while it waits is refused, and leaves the folder as it is. If another log has taken its place by then, the command works on that one.
 - A bad last entry is taken to be half-written, and the next ball or correction replaces it. Later damage to that one entry looks the same, so every command that succeeds warns of it, after any report of a lost end. One that fails or is refused doesn't.
-- Any other bad entry is damage. A command that reads it exits with 4 and changes nothing. Only `check`, `balls` and `history` always read the whole log.
+- Any other bad entry is damage. A command that reads it exits with 4 and changes nothing. Only `check`, `balls` and `history` always read the whole log. The last two exit with 4 even if their output is lost too.
 - Scoring goes on, with no warning, over damage that's before the last checkpoint. `check` reports it, and no command repairs a log.
 - `over` reads every entry since the checkpoints that it uses were made, as any might be a correction. So damage in a later over can stop it, even where `score` works.
 - `ball` and the corrections have to be able to make files in the folder. After one that was killed or failed, the next needs room for a copy of the log, and a hard link to the old log no longer follows it.

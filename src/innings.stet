@@ -307,6 +307,30 @@ pub fn Checkpoint.totals_unless_stale(self, since: [Entry]) -> Totals? {
   if since.any(entry => 1 <= entry.number <= @totals.balls) { none } else { @totals }
 }
 
+// Finds the first entry that `replay` would refuse.
+pub fn find_out_of_order(entries: [Entry]) -> Size? {
+  claim if result is some(at) {
+    at < entries.size and is_in_order(entries[..at]) and not can_follow(entries[at], entries[..at])
+  } else {
+    is_in_order(entries)
+  }
+
+  var balls = 0
+  for at, entry in entries {
+    invariant is_in_order(entries[..at]) and balls == balls_in(entries[..at]).size
+
+    places = if entry.change is :remove { balls } else { balls + 1 }
+    if not (1 <= entry.number <= places) { return at }
+    match entry.change {
+      :set(_) => balls = max(balls, entry.number)
+      :insert(_) => balls += 1
+      :remove => balls -= 1
+    }
+  }
+
+  none
+}
+
 // Rebuilds the innings from the whole log.
 pub fn replay(entries: [Entry]) -> Innings {
   claim succeeds == is_in_order(entries)

@@ -12,6 +12,9 @@ pub data Damaged { position: Size }
 // bad record follows, which was half-written or has been damaged since.
 pub data End { size: Size, checksum: u32, is_torn: Bool = false }
 
+// What follows the entries that can be read from the start of the file.
+pub type Rest = nothing | torn | damaged
+
 // In the claims, `contents` is the file's bytes, and `log` is the entries that they stand for.
 pub spec fn checksum_in(contents: [u8], size: Int) -> u32 {
   if size <= 0 { 0 } else { contents.le32(size * entry_bytes - 4) else 0 }
@@ -24,16 +27,24 @@ spec fn is_intact_at(contents: [u8], position: Int) -> Bool {
     and records.is_sealed(contents[at..at + entry_bytes], checksum_in(contents, position))
 }
 
-spec fn has_entry_at(contents: [u8], position: Int, entry: Entry) -> Bool {
+pub spec fn has_entry_at(contents: [u8], position: Int, entry: Entry) -> Bool {
   at = position * entry_bytes
   is_intact_at(contents, position) and records.decode_entry(contents[at..at + 12]) == entry
+}
+
+pub spec fn begins_with(contents: [u8], log: [Entry]) -> Bool {
+  every position, entry in log { has_entry_at(contents, position, entry) }
+}
+
+spec fn has_no_entry_at(contents: [u8], position: Int) -> Bool {
+  every entry: Entry { not has_entry_at(contents, position, entry) }
 }
 
 // Whether the file has just these entries, and perhaps one half-written record after them.
 pub spec fn is_file_of(contents: [u8], log: [Entry]) -> Bool {
   log.size * entry_bytes <= contents.size <= (log.size + 1) * entry_bytes
     and not is_intact_at(contents, log.size)
-    and every position, entry in log { has_entry_at(contents, position, entry) }
+    and begins_with(contents, log)
 }
 
 pub spec fn is_end_of(end: End, contents: [u8], log: [Entry]) -> Bool {
@@ -89,6 +100,12 @@ pub fn find_end(file: io.File) -> End {
     }
   }
 
+  claim every contents: List<u8> {
+    if fails Damaged(at) and io.holds(file.name, contents) {
+      not is_intact_at(contents, at.position) and contents.size > (at.position + 1) * entry_bytes
+    }
+  }
+
   slots = file.size().ceil_div(entry_bytes)
   is_torn = file.size() % entry_bytes != 0 or (slots > 0 and not is_intact(file, slots - 1))
   size = if is_torn { slots - 1 } else { slots }
@@ -119,10 +136,50 @@ pub fn read(file: io.File, from: Size, end: End) -> List<Entry> {
     }
   }
 
+  entries = read_good(file, from, end.size)
+  if from + entries.size < end.size { fail Damaged { position: from + entries.size } }
+  entries
+}
+
+// Reads the whole log, or as much as comes before its first damaged entry.
+pub fn read_until_damage(file: io.File) -> (List<Entry>, Rest) {
+  claim never uses files except [files.read]
+  claim every contents: List<u8> {
+    if succeeds and io.holds(file.name, contents) {
+      begins_with(contents, result.0)
+        and has_no_entry_at(contents, result.0.size)
+        and (result.1 is :damaged) == not is_file_of(contents, result.0)
+        and (result.1 is :nothing) == (contents.size == result.0.size * entry_bytes)
+    }
+  }
+
+  end = find_end(file) catch Damaged(at) { return (read_good(file, 0, at.position), :damaged) }
+  entries = read_good(file, 0, end.size)
+  rest: Rest = if entries.size < end.size {
+    :damaged
+  } else if end.is_torn {
+    :torn
+  } else {
+    :nothing
+  }
+
+  (entries, rest)
+}
+
+// Reads the entries between two positions, but stops at a bad one.
+fn read_good(file: io.File, from: Size, to: Size) -> List<Entry> {
+  claim if succeeds { from + result.size <= to }
+  claim every contents: List<u8> {
+    if succeeds and io.holds(file.name, contents) {
+      (from + result.size == to or has_no_entry_at(contents, from + result.size))
+        and every index, entry in result { has_entry_at(contents, from + index, entry) }
+    }
+  }
+
   var entries = List<Entry>(), previous = checksum_at(file, from)
-  bytes = read_records(file, from, end.size)
+  bytes = read_records(file, from, to)
   for record in bytes.chunks(entry_bytes) {
-    invariant entries.size <= end.size - from
+    invariant entries.size <= to - from
     invariant _rest.remaining()
       == bytes[entries.size * entry_bytes..].chunks(entry_bytes).remaining()
     invariant every contents: List<u8> {
@@ -132,9 +189,8 @@ pub fn read(file: io.File, from: Size, end: End) -> List<Entry> {
       }
     }
 
-    damaged = Damaged { position: from + entries.size }
-    body = records.unseal(record, previous) else fail damaged
-    entries.push(records.decode_entry(body) else fail damaged)
+    body = records.unseal(record, previous) else return entries
+    entries.push(records.decode_entry(body) else return entries)
     previous = records.checksum_of(record)
   }
 

@@ -151,6 +151,14 @@ fn describe_correction(correction: Correction) -> Text {
   }
 }
 
+// A listing that stops at damage to the log. Its output is still printed.
+data CutShort { output: Text, damage: store.Damage }
+
+fn unless_damaged(take output: Text, found: store.Damage?) -> Text {
+  if found is some(damage) { fail CutShort { output, damage } }
+  output
+}
+
 // Returns what to print. Nothing is printed while the files are locked.
 fn run(folder: Path, command: Command) -> Text {
   // What's recorded is what the command asked for, once, and it's acknowledged just when it's
@@ -211,12 +219,12 @@ fn run(folder: Path, command: Command) -> Text {
     :balls => {
       balls = store.list_balls(folder)
       _ = warn(balls.warnings)
-      scoring.scorecard(balls.items)
+      unless_damaged(scoring.scorecard(balls.items), balls.damage)
     }
     :history => {
       corrections = store.history(folder)
       _ = warn(corrections.warnings)
-      corrections.items.map(describe_correction).join("")
+      unless_damaged(corrections.items.map(describe_correction).join(""), corrections.damage)
     }
     :check => {
       found = store.check(folder)
@@ -237,10 +245,18 @@ fn report(exit: Exit, message: Str) -> u8 {
   io.report(exit.code, "scorer: {system.unquoted_line(message)}")
 }
 
+fn report_damage(damage: store.Damage) -> u8 {
+  report(:damaged, match damage {
+    :bad_entry(at) => "the log is damaged at entry {at.position + 1}"
+    :out_of_order(missing) => "the log skips to ball {missing.number}"
+  })
+}
+
 fn main() -> u8 {
   claim run.calls.size <= 1
   claim before io.write_stdout(output) {
-    any run(_, _) returned text { output == text }
+    (any run(_, _) returned text { output == text })
+      or (any run(_, _) failed CutShort(cut) { output == cut.output })
   }
 
   options = cli.read<Options>("scorer") catch e { return cli.report(e) }
@@ -259,8 +275,13 @@ fn main() -> u8 {
       store.LostEnd(lost) => report(:damaged, describe_loss(lost))
       store.WrongCheckpoint(wrong) =>
         report(:damaged, "the checkpoint after over {wrong.over} doesn't agree with the log")
-      innings.NoSuchBall(missing) => report(:damaged, "the log skips to ball {missing.number}")
-      log_file.Damaged(at) => report(:damaged, "the log is damaged at entry {at.position + 1}")
+      store.Damage(damage) => report_damage(damage)
+      innings.NoSuchBall(missing) => report_damage(:out_of_order(missing))
+      log_file.Damaged(at) => report_damage(:bad_entry(at))
+      CutShort(cut) => {
+        io.write_stdout(cut.output) catch _ {}  // The damage is worse news than lost output.
+        report_damage(cut.damage)
+      }
       checkpoint_file.Unreadable(failure) => report(:file_error, "{failure.error}")
       io.Error(failure) => report(:file_error, "{failure}")
     }

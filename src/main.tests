@@ -289,13 +289,19 @@ test "check finds a checkpoint that has good checksums and the wrong totals" {
   })
 }
 
+fn stopped_at_third_single(command: Str, message: Str) -> CommandResult {
+  stdout = if command == "balls" { "ball 1 (0.1): 1 run\nball 2 (0.2): 1 run\n" } else { "" }
+  CommandResult { ..failure(4, message), stdout }
+}
+
 test "a damaged log is reported by each command that needs that part, and left as it is" {
   with_singles(9, () => {
     var damaged = contents(log)
     damaged[2 * 16 + 8] = 6
     write_file(log, damaged)
     for command in ["check", "balls", "history", "amend 1 4", "insert 6 4", "remove 6"] {
-      expect run_command("game {command}") == failure(4, "the log is damaged at entry 3")
+      expect run_command("game {command}")
+        == stopped_at_third_single(command, "the log is damaged at entry 3")
     }
 
     expect contents(log) == damaged
@@ -410,7 +416,7 @@ test "an entry that has a good checksum but makes no sense is damage, even if it
       "score", "balls", "history", "check", "ball 4", "amend 1 4", "insert 1 4", "remove 1",
       "over 1",
     ] {
-      expect run_command("game {command}") == failure(4, message)
+      expect run_command("game {command}") == stopped_at_third_single(command, message)
     }
 
     expect contents(log) == damaged

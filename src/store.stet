@@ -37,7 +37,11 @@ pub data Warnings { lost_end: LostEnd? = none, unreadable: io.Error? = none, is_
 
 pub data Score { totals: Totals, warnings: Warnings }
 pub data FoundOver { over: Over, warnings: Warnings }
-pub data Listing<T> { items: List<T>, warnings: Warnings }
+
+pub type Damage = bad_entry(log_file.Damaged) | out_of_order(innings.NoSuchBall)
+
+// `damage` is the log's first, and the items then come from the entries before it.
+pub data Listing<T> { items: List<T>, warnings: Warnings = Warnings {}, damage: Damage? = none }
 
 // The change to the checkpoints that's due once the log ends at `end`.
 pub type Rebuild { kept: Size, checkpoints: List<Checkpoint>, end: log_file.End }
@@ -513,41 +517,77 @@ pub fn look_up_over(folder: Path, number: Int) -> FoundOver {
   FoundOver { over, warnings }
 }
 
-pub fn list_balls(folder: Path) -> Listing<Ball> {
-  claim never uses files except [files.read, io.File.lock]
-  claim every files: Files {
-    if folder_holds(folder, files) {
-      if succeeds {
-        result.items == balls_in(files.log) and warns_of_torn_entry(result.warnings, files)
-      } else {
-        fails io.Error or open_to_read failed _
-      }
+// Whether the log's file, however damaged, begins with these entries and has no good one next.
+spec fn has_good_entries(contents: [u8], log: [Entry]) -> Bool {
+  log_file.begins_with(contents, log) and is_in_order(log) and every next: Entry {
+    if log_file.has_entry_at(contents, log.size, next) { not innings.can_follow(next, log) }
+  }
+}
+
+// Whether the damage and the warning say just what follows those entries.
+spec fn tells_of_rest(damage: Damage?, warnings: Warnings, contents: [u8], log: [Entry]) -> Bool {
+  (damage is none) == log_file.is_file_of(contents, log) and match damage {
+    none => warnings.is_torn == (contents.size > log.size * records.entry_bytes)
+    some(:bad_entry(at)) => at.position == log.size
+    some(:out_of_order(missing)) => any next: Entry {
+      log_file.has_entry_at(contents, log.size, next) and next.number == missing.number
+    }
+  }
+}
+
+fn read_good_entries(log: io.File) -> Listing<Entry> {
+  claim if succeeds { is_in_order(result.items) }
+  claim every contents: List<u8>, good: List<Entry> {
+    if succeeds and io.holds(log.name, contents) and has_good_entries(contents, good) {
+      result.items == good and tells_of_rest(result.damage, result.warnings, contents, good)
     }
   }
 
-  log = open_to_read(folder)
-  end = log_file.find_end(log)
-  items = replay_all(log, end).replayed_balls()
-  Listing { items, warnings: Warnings { is_torn: end.is_torn } }
+  var (items, rest) = log_file.read_until_damage(log)
+  if innings.find_out_of_order(items) is some(position) {
+    missing = innings.NoSuchBall { number: items[position].number }
+    items.truncate(position)
+    return Listing { items, damage: :out_of_order(missing) }
+  }
+
+  position = items.size
+  if rest is :damaged {
+    return Listing { items, damage: :bad_entry(log_file.Damaged { position }) }
+  }
+
+  Listing { items, warnings: Warnings { is_torn: rest is :torn } }
+}
+
+pub fn list_balls(folder: Path) -> Listing<Ball> {
+  claim never uses files except [files.read, io.File.lock]
+  claim succeeds or fails io.Error or open_to_read failed _
+  claim every contents: List<u8>, log: List<Entry> {
+    if succeeds
+        and io.holds(log_path(folder).display(), contents)
+        and has_good_entries(contents, log) {
+      result.items == balls_in(log) and tells_of_rest(result.damage, result.warnings, contents, log)
+    }
+  }
+
+  good = read_good_entries(open_to_read(folder))
+  items = innings.replay(good.items).replayed_balls()
+  Listing { items, warnings: good.warnings, damage: good.damage }
 }
 
 pub fn history(folder: Path) -> Listing<Correction> {
   claim never uses files except [files.read, io.File.lock]
-  claim every files: Files {
-    if folder_holds(folder, files) {
-      if succeeds {
-        result.items == innings.corrections_in(files.log)
-          and warns_of_torn_entry(result.warnings, files)
-      } else {
-        fails io.Error or open_to_read failed _
-      }
+  claim succeeds or fails io.Error or open_to_read failed _
+  claim every contents: List<u8>, log: List<Entry> {
+    if succeeds
+        and io.holds(log_path(folder).display(), contents)
+        and has_good_entries(contents, log) {
+      result.items == innings.corrections_in(log)
+        and tells_of_rest(result.damage, result.warnings, contents, log)
     }
   }
 
-  log = open_to_read(folder)
-  end = log_file.find_end(log)
-  items = innings.history(log_file.read(log, 0, end))
-  Listing { items, warnings: Warnings { is_torn: end.is_torn } }
+  good = read_good_entries(open_to_read(folder))
+  Listing { items: innings.history(good.items), warnings: good.warnings, damage: good.damage }
 }
 
 fn add_up(entries: [Entry]) -> (Totals, Tally) {
@@ -583,19 +623,22 @@ pub fn check(folder: Path) -> Report {
   }
 
   log = open_to_read(folder)
-  end = log_file.find_end(log)
-  lost_end = find_lost_end(folder, end) catch unreadable {
-    _ = replay_all(log, end)  // Damage to the log is the worse news, so it comes first.
-    fail unreadable
+  good = read_good_entries(log)
+  (end, lost_end) = {
+    found = log_file.find_end(log)
+    (found, find_lost_end(folder, found))
+  } catch failure {
+    if good.damage is some(damage) { fail damage }  // Only a lost end comes before that.
+    fail failure
   }
 
   if lost_end is some(lost) { fail lost }
+  if good.damage is some(damage) { fail damage }
 
-  (totals, corrections) = add_up(log_file.read(log, 0, end))
+  (totals, corrections) = add_up(good.items)
   recovered = recover(folder, log, end)
   if recovered.totals() != totals { fail WrongCheckpoint { over: recovered.base.overs() } }
-  warnings = Warnings { is_torn: end.is_torn }
-  Report { totals, corrections, checkpoint: recovered.base, warnings }
+  Report { totals, corrections, checkpoint: recovered.base, warnings: good.warnings }
 }
 
 // The number of the ball that's to be corrected, or none for a new ball.

@@ -569,7 +569,9 @@ test "whatever befalls two commands in a row, the next ball and its score surviv
   with Fs, Disk, FileInfo, FileControl = edit disk {
     saved = record(game, :bowl(Ball { runs: 4 }))
     Disk.restart(0)
-    balls = list_balls(game).items
+    listing = list_balls(game)
+    balls = listing.items
+    expect listing.damage is none
     expect model_totals(balls) == saved.totals and acknowledged.all(ball => balls.has(ball))
   }
 }
@@ -725,7 +727,8 @@ test "the score matches a plain list of the balls, whatever is left on disk" (st
     take_step(step, edit model, backups)
     warnings = Warnings { is_torn: model.is_torn }
     expect score(game) == Score { totals: model_totals(model.balls), warnings }
-    expect list_balls(game).items == model.balls and history(game).items == model.corrections
+    expect list_balls(game) == Listing { items: model.balls, warnings }
+    expect history(game) == Listing { items: model.corrections, warnings }
     expect_overs_of(model.balls, model.is_torn)
   }
 }
