@@ -289,6 +289,25 @@ test "check finds a checkpoint that has good checksums and the wrong totals" {
   })
 }
 
+test "check finds a wrong checkpoint before the last, unless it's stale" {
+  with_singles(20, () => {
+    var body = copy contents(checkpoints)[..52]
+    body[16] = 99
+    forged = records.seal(body, 0)
+    write_file(checkpoints, concat([forged, contents(checkpoints)[56..]]))
+    expect run_command("game check")
+      == failure(4, "the checkpoint after over 1 doesn't agree with the log")
+
+    _ = scorer("amend 6 29")
+    write_file(checkpoints, concat([forged, contents(checkpoints)[56..]]))
+    expect scorer("check") == """
+      ok: 48/0 in 3.2 overs (20 balls), with 1 amendment
+      reopening replays 2 balls from the checkpoint after over 3
+
+      """
+  })
+}
+
 fn stopped_at_third_single(command: Str, message: Str) -> CommandResult {
   stdout = if command == "balls" { "ball 1 (0.1): 1 run\nball 2 (0.2): 1 run\n" } else { "" }
   CommandResult { ..failure(4, message), stdout }
