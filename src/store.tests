@@ -732,3 +732,60 @@ test "the score matches a plain list of the balls, whatever is left on disk" (st
     expect_overs_of(model.balls, model.is_torn)
   }
 }
+
+// Changes one of a checkpoint's totals or its place to replay from, and puts its checksum right.
+data Forgery { pick: u8, field: ForgedField, change: ForgedChange }
+type ForgedField = Int where 0 <= it < 5
+type ForgedChange = Int where -3 <= it <= 3 and it != 0
+
+fn forge(edit bytes: List<u8>, forgery: Forgery) {
+  if bytes.size < checkpoint_bytes { return }
+  at = Int(forgery.pick) % (bytes.size / checkpoint_bytes) * checkpoint_bytes
+  field = at + 8 * forgery.field
+  value = u64((Int(bytes.load_le64(field)) + forgery.change).abs())
+  body = concat([bytes[at..field], value.le_bytes(), bytes[field + 8..at + 52]])
+  bytes = concat([bytes[..at], records.seal(body, 0), bytes[at + checkpoint_bytes..]])
+}
+
+// Whether this log's record is in its over's place, and no later entry is for one of its balls.
+fn model_trusts(bytes: [u8], over: Int) -> Bool {
+  checkpoint = (records.decode_checkpoint(bytes) else panic("it's a whole record")).checkpoint
+  log = io.read(log_path(game))
+  for position in checkpoint.log_size..log.size / entry_bytes {
+    if Int(log.load_le64(position * entry_bytes)) <= checkpoint.totals.balls { return false }
+  }
+
+  checkpoint.totals.legal_balls / 6 == over
+}
+
+test "check names the first forged checkpoint that would be trusted, or else every over is right" (
+  steps: List<Step>,
+  first: Forgery,
+  second: Forgery?,
+) {
+  start_with_singles(17)
+  var model = Model { balls: List.filled(17, single) }, backups = List<List<u8>>()
+  for step in steps {
+    backups.push(saved_checkpoints())
+    take_step(step, edit model, backups)
+    expect check(game).totals == model_totals(model.balls)
+  }
+
+  honest = saved_checkpoints()
+  var forged = copy honest
+  forge(edit forged, first)
+  if second is some(forgery) { forge(edit forged, forgery) }
+  io.save(checkpoints_path(game), forged)
+
+  for over in 1..=forged.size / checkpoint_bytes {
+    (from, to) = ((over - 1) * checkpoint_bytes, over * checkpoint_bytes)
+    if forged[from..to] != honest[from..to] and model_trusts(forged[from..to], over) {
+      expect check(game) fails WrongCheckpoint { over: named } and named == over
+      return
+    }
+  }
+
+  expect check(game).totals == model_totals(model.balls)
+  expect score(game).totals == model_totals(model.balls)
+  expect_overs_of(model.balls, model.is_torn)
+}
