@@ -20,6 +20,7 @@ None.
 14. Looking up an over writes nothing.
 15. No command changes a file that `checkpoints` is a link to. If that's the innings' own log, it still gets its new entries, by rule 9.
 16. No checkpoint that shows a lost end is discarded until the report has been written out. Checkpoints that couldn't be read are left as they are.
+17. When `check` says "ok", every `over` is right.
 
 ## Other rules
 - The runs given include the penalty, so a wide or a no-ball adds none by itself, and one with 0 runs is refused.
@@ -41,6 +42,7 @@ None.
 - `ball` and the corrections have to be able to make files in the folder. After one that was killed or failed, the next needs room for a copy of the log, and a hard link to the old log no longer follows it.
 - If the checkpoints can't be written, are locked by another program or have a second hard link, a ball or correction that would have changed them is still saved, and the command warns and exits with 0. The warning begins "the ball is saved", or for `remove`, "the removal is saved". After that or a crash, reopening replays from an earlier checkpoint until the next ball or correction.
 - If the checkpoints exist but can't be read, are a symbolic link or aren't a plain file, `score`, `over`, `ball` and the corrections replay the whole log, warn and exit with 0. `ball` and the corrections then always warn that they couldn't be updated, too. `check` exits with 3, or with 4 if the log is damaged too.
+- `check` compares each checkpoint that's intact, in its over's place, from this log and not stale, even one that no command happens to reach. A wrong position to replay from counts as a difference.
 - The log is the truth. If an older copy of it is restored, the checkpoints that came after that copy aren't used for the score, but do bring the report of a lost end.
 - For that report, a checkpoint is intact if its own checksum is right, even if it's stale, out of place or from another innings.
 - A ball or a correction that's waiting to write that report keeps no other command out. If another has the innings or has added to it by the time it's written, the first warns that the checkpoints couldn't be updated, and the report may come again.

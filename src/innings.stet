@@ -245,10 +245,10 @@ pub fn resume(checkpoint: Checkpoint, entries: [Entry]) -> Innings {
       and 1 <= entry.number <= checkpoint.totals.balls
   }
 
-  claim if is_stale { fails } else { never fails Stale }
+  claim if is_stale { fails Stale } else { never fails Stale }
   claim every log: List<Entry> {
     if was_made_from(checkpoint, log) and entries == log[checkpoint.replay_from..] {
-      if is_stale_in(checkpoint, log) { fails } else { never fails Stale }
+      if is_stale_in(checkpoint, log) { fails Stale } else { never fails Stale }
     }
   }
 
@@ -258,6 +258,15 @@ pub fn resume(checkpoint: Checkpoint, entries: [Entry]) -> Innings {
         and entries == log[checkpoint.replay_from..]
         and is_in_order(log) {
       never fails NoSuchBall
+    }
+  }
+
+  // This comes first, so that nothing else in a stale checkpoint can matter.
+  for at, entry in entries {
+    is_later = checkpoint.replay_from + at >= checkpoint.log_size
+    if is_later and 1 <= entry.number <= checkpoint.totals.balls {
+      earliest = entries[at..].min_by(later => later.number) else panic("it has this entry")
+      fail Stale { number: earliest.number }
     }
   }
 
@@ -273,12 +282,7 @@ pub fn resume(checkpoint: Checkpoint, entries: [Entry]) -> Innings {
     }
 
     if 1 <= entry.number <= covered[at + 1] {
-      if innings.log_size >= checkpoint.log_size {
-        earliest = entries[at..].min_by(later => later.number) else panic("it has this entry")
-        fail Stale { number: earliest.number }
-      }
-
-      innings.log_size += 1
+      innings.log_size += 1  // The checkpoint already includes it.
     } else {
       innings.apply_after(covered[at], entry)
     }
@@ -305,6 +309,14 @@ pub fn Checkpoint.totals_unless_stale(self, since: [Entry]) -> Totals? {
   }
 
   if since.any(entry => 1 <= entry.number <= @totals.balls) { none } else { @totals }
+}
+
+// For each position in the log, the lowest number of any entry from there on. With this, it takes
+// one pass over the log to tell which of any number of checkpoints are stale.
+pub fn lowest_numbers(log: [Entry]) -> List<Size> {
+  var lowest = log.map(entry => entry.number)
+  for at in reverse 1..lowest.size { lowest[at - 1] = min(lowest[at - 1], lowest[at]) }
+  lowest
 }
 
 // Finds the first entry that `replay` would refuse.

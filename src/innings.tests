@@ -42,6 +42,12 @@ test "an amendment makes stale just the checkpoints that include its ball" {
   }
 }
 
+test "a stale checkpoint that's also wrong isn't taken for damage to the log" {
+  totals = Totals { balls: 5, legal_balls: 6, runs: 6, wickets: 0 }
+  wrong = Checkpoint { totals, replay_from: 6, log_size: 6 }
+  expect resume_in(singles(8) + [wide(1)], wrong) fails Stale { number: 1 }
+}
+
 test "a rebuilt checkpoint ends where the over now does, and includes the amendment" {
   log = singles(12) + [wide(3)]
   totals = Totals { balls: 7, legal_balls: 6, runs: 11, wickets: 0 }

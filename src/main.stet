@@ -46,7 +46,7 @@ type Command =
   | over(number: Int)              // print a finished over, and the score at its end
   | balls                          // list the balls, as corrected
   | history                        // list the corrections, oldest first
-  | check                          // read the whole log, and compare it with the checkpoints' score
+  | check                          // read the whole log, and compare the checkpoints with it
 
 data Delivery {
   runs: u16,      // all the runs that the ball added, including any penalty

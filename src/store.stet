@@ -60,7 +60,7 @@ pub data Saved {
 // `checkpoint` has the totals that reopening starts from.
 pub data Report { totals: Totals, corrections: Tally, checkpoint: Totals, warnings: Warnings }
 
-// A checkpoint that passed for good doesn't lead to the totals of a full replay.
+// A checkpoint passes for good, but differs from a full replay.
 pub data WrongCheckpoint { over: Size }
 
 const checkpoints_name = "checkpoints"
@@ -590,11 +590,31 @@ pub fn history(folder: Path) -> Listing<Correction> {
   Listing { items: innings.history(good.items), warnings: good.warnings, damage: good.damage }
 }
 
-fn add_up(entries: [Entry]) -> (Totals, Tally) {
-  (innings.replay(entries).totals(), innings.count_corrections(entries))
+// Finds the first over whose checkpoint would be trusted, but isn't the one in `replayed`, which
+// has those of a full replay of the entries.
+fn find_wrong_checkpoint(
+  folder: Path,
+  log: io.File,
+  end: log_file.End,
+  entries: [Entry],
+  replayed: [Checkpoint],
+) -> Size? {
+  file = try checkpoint_file.open(checkpoints_path(folder))
+  lowest = innings.lowest_numbers(entries)
+  for over in 1..=checkpoint_file.overs(file) {
+    stored = checkpoint_file.read(file, over) else continue
+    checkpoint = stored.checkpoint
+    is_right = replayed.get(over - 1) is some(right)
+      and checkpoint.totals == right.totals
+      and checkpoint.replay_from == right.replay_from
+    is_stale = lowest.get(checkpoint.log_size) is some(number) and number <= checkpoint.totals.balls
+    if not (is_right or is_stale) and checkpoint_file.is_from_log(stored, log, end) { return over }
+  }
+
+  none
 }
 
-// Reads the whole log, and compares it with what reopening finds.
+// Replays the whole log, and compares the checkpoints with it.
 pub fn check(folder: Path) -> Report {
   claim never uses files except [files.read, io.File.lock]
   claim every files: Files {
@@ -635,10 +655,17 @@ pub fn check(folder: Path) -> Report {
   if lost_end is some(lost) { fail lost }
   if good.damage is some(damage) { fail damage }
 
-  (totals, corrections) = add_up(good.items)
-  recovered = recover(folder, log, end)
-  if recovered.totals() != totals { fail WrongCheckpoint { over: recovered.base.overs() } }
-  Report { totals, corrections, checkpoint: recovered.base, warnings: good.warnings }
+  whole = innings.replay(good.items)
+  if find_wrong_checkpoint(folder, log, end, good.items, whole.new_checkpoints()) is some(over) {
+    fail WrongCheckpoint { over }
+  }
+
+  Report {
+    totals: whole.totals(),
+    corrections: innings.count_corrections(good.items),
+    checkpoint: recover(folder, log, end).base,
+    warnings: good.warnings,
+  }
 }
 
 // The number of the ball that's to be corrected, or none for a new ball.

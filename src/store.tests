@@ -747,7 +747,7 @@ fn forge(edit bytes: List<u8>, forgery: Forgery) {
   bytes = concat([bytes[..at], records.seal(body, 0), bytes[at + checkpoint_bytes..]])
 }
 
-// Whether this log's record is in its over's place, and no later entry is for one of its balls.
+// Whether `score` and `over` would trust this log's record in this over's place.
 fn model_trusts(bytes: [u8], over: Int) -> Bool {
   checkpoint = (records.decode_checkpoint(bytes) else panic("it's a whole record")).checkpoint
   log = io.read(log_path(game))
@@ -755,7 +755,7 @@ fn model_trusts(bytes: [u8], over: Int) -> Bool {
     if Int(log.load_le64(position * entry_bytes)) <= checkpoint.totals.balls { return false }
   }
 
-  checkpoint.totals.legal_balls / 6 == over
+  checkpoint.totals.legal_balls / 6 == over and checkpoint.replay_from <= checkpoint.log_size
 }
 
 test "check names the first forged checkpoint that would be trusted, or else every over is right" (
