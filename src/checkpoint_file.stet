@@ -43,11 +43,13 @@ pub spec fn is_made_from(contents: [u8], log: [Entry]) -> Bool {
   }
 }
 
-// What recovery takes on trust: no checkpoint passes both of its checksums unless it was made from
-// this log. This allows torn and stale records, and those of another log.
+// What recovery takes on trust: a checkpoint that passes both of its checksums and isn't stale was
+// made from this log. This allows torn and stale records, and those of another log.
 pub spec fn is_honest(contents: [u8], log_contents: [u8], log: [Entry]) -> Bool {
   every over: Size, stored: StoredCheckpoint {
-    if has_checkpoint(contents, over, stored) and matches_log(stored, log_contents, log.size) {
+    if has_checkpoint(contents, over, stored)
+        and matches_log(stored, log_contents, log.size)
+        and not innings.is_stale_in(stored.checkpoint, log) {
       was_made_from(stored.checkpoint, log)
     }
   }

@@ -127,12 +127,23 @@ spec fn count_without(entry: Entry, count: Int) -> Int {
   }
 }
 
-// Whether the place after the log's first `count` balls was the end of the innings when the log had
-// `from` entries. If so, the later balls can be worked out from the later entries alone.
+// Whether the log's last entry added the ball with this number, after all the others.
+spec fn has_just_reached(log: [Entry], count: Int) -> Bool {
+  last = log.last() else return false
+  last.change is not :remove
+    and last.number == count
+    and count == balls_in(log[..log.size - 1]).size + 1
+}
+
+// Whether the place after the log's first `count` balls became the end of the innings when the log
+// had `from` entries. If so, the later balls can be worked out from the later entries alone.
 pub spec fn was_end_at(log: [Entry], count: Int, from: Int) -> Bool {
   claim if result { 0 <= from <= log.size }
 
-  if log.size <= from or log.is_empty() { return from == log.size and count == balls_in(log).size }
+  if log.is_empty() or has_just_reached(log, count) {
+    return from == log.size and count == balls_in(log).size
+  }
+
   was_end_at(log[..log.size - 1], count_without(log[log.size - 1], count), from)
 }
 
@@ -150,6 +161,16 @@ pub spec fn was_made_from(checkpoint: Checkpoint, log: [Entry]) -> Bool {
 // Whether there has been a correction among the checkpoint's balls since it was made.
 pub spec fn is_stale_in(checkpoint: Checkpoint, log: [Entry]) -> Bool {
   any at in checkpoint.log_size..log.size { 1 <= log[at].number <= checkpoint.totals.balls }
+}
+
+// Whether there's a right and fresh checkpoint for each of the log's overs after the first `kept`.
+pub spec fn are_checkpoints_after(kept: Int, checkpoints: [Checkpoint], log: [Entry]) -> Bool {
+  kept + checkpoints.size == balls_in(log).count(ball => ball.kind is :legal) / 6
+    and every index, checkpoint in checkpoints {
+      was_made_from(checkpoint, log)
+        and checkpoint.log_size == log.size
+        and checkpoint.totals.legal_balls == 6 * (kept + index + 1)
+    }
 }
 
 // Whether the innings has the log's balls after the first `skipped`, and knows where to replay from
@@ -178,7 +199,7 @@ fn balls_covered(checkpoint: Checkpoint, entries: [Entry]) -> List<Size> {
   claim every at in 0..=entries.size { is_covered_at(result, at, checkpoint, entries) }
   claim every log: List<Entry> {
     if was_made_from(checkpoint, log) and entries == log[checkpoint.replay_from..] {
-      result[0] == balls_in(log[..checkpoint.replay_from]).size
+      every at in 0..=entries.size { is_over_end_at(checkpoint, log, at, result[at]) }
     }
   }
 
@@ -188,8 +209,7 @@ fn balls_covered(checkpoint: Checkpoint, entries: [Entry]) -> List<Size> {
 
     invariant every log: List<Entry> {
       if was_made_from(checkpoint, log) and entries == log[checkpoint.replay_from..] {
-        size = min(checkpoint.replay_from + at, checkpoint.log_size)
-        was_end_at(log[..size], count, checkpoint.replay_from)
+        every later in at..=entries.size { is_over_end_at(checkpoint, log, later, covered[later]) }
       }
     }
 
@@ -205,6 +225,12 @@ fn balls_covered(checkpoint: Checkpoint, entries: [Entry]) -> List<Size> {
   }
 
   covered
+}
+
+// Whether the checkpoint's over ended after `count` balls, `at` entries on from its `replay_from`.
+spec fn is_over_end_at(checkpoint: Checkpoint, log: [Entry], at: Size, count: Int) -> Bool {
+  size = min(checkpoint.replay_from + at, checkpoint.log_size)
+  size <= log.size and was_end_at(log[..size], count, checkpoint.replay_from)
 }
 
 // Whether `covered[at]` follows from the next count, or is the checkpoint's own once that's made.
@@ -247,7 +273,8 @@ pub fn resume(checkpoint: Checkpoint, entries: [Entry]) -> Innings {
 
   claim if is_stale { fails Stale } else { never fails Stale }
   claim every log: List<Entry> {
-    if was_made_from(checkpoint, log) and entries == log[checkpoint.replay_from..] {
+    if checkpoint.replay_from <= checkpoint.log_size <= log.size
+        and entries == log[checkpoint.replay_from..] {
       if is_stale_in(checkpoint, log) { fails Stale } else { never fails Stale }
     }
   }
@@ -294,9 +321,11 @@ pub fn resume(checkpoint: Checkpoint, entries: [Entry]) -> Innings {
 // `since` is the entries that were logged after it was made. Unlike `resume`, this replays nothing.
 pub fn Checkpoint.totals_unless_stale(self, since: [Entry]) -> Totals? {
   claim every log: List<Entry> {
-    if was_made_from(self, log) and since == log[@log_size..] {
+    if @log_size <= log.size and since == log[@log_size..] {
       (result is none) == is_stale_in(self, log)
-        and if result is some(totals) { is_score_after_over(totals, @totals.overs(), log) }
+        and if was_made_from(self, log) and result is some(totals) {
+          is_score_after_over(totals, @totals.overs(), log)
+        }
     }
   }
 
@@ -311,11 +340,32 @@ pub fn Checkpoint.totals_unless_stale(self, since: [Entry]) -> Totals? {
   if since.any(entry => 1 <= entry.number <= @totals.balls) { none } else { @totals }
 }
 
+// Whether it says the same as its over's checkpoint in a list of every over's, whenever it was
+// made.
+pub fn Checkpoint.is_among(self, checkpoints: [Checkpoint]) -> Bool {
+  other = checkpoints.get(@totals.overs() - 1) else return false
+  @totals == other.totals and @replay_from == other.replay_from
+}
+
+spec fn is_lowest_from(number: Int, from: Int, log: [Entry]) -> Bool {
+  (every at in from..log.size { number <= log[at].number })
+    and any at in from..log.size { number == log[at].number }
+}
+
 // For each position in the log, the lowest number of any entry from there on. With this, it takes
 // one pass over the log to tell which of any number of checkpoints are stale.
 pub fn lowest_numbers(log: [Entry]) -> List<Size> {
+  claim result.size == log.size and every at, number in result { is_lowest_from(number, at, log) }
+
   var lowest = log.map(entry => entry.number)
-  for at in reverse 1..lowest.size { lowest[at - 1] = min(lowest[at - 1], lowest[at]) }
+  for at in reverse 1..lowest.size {
+    invariant lowest.size == log.size and every index, number in lowest {
+      if index >= at - 1 { is_lowest_from(number, index, log) } else { number == log[index].number }
+    }
+
+    lowest[at - 1] = min(lowest[at - 1], lowest[at])
+  }
+
   lowest
 }
 
@@ -564,6 +614,51 @@ pub proof fn fresh_checkpoint_is_right(checkpoint: Checkpoint, log: [Entry]) {
   if log.size > checkpoint.log_size { fresh_checkpoint_is_right(checkpoint, log[..log.size - 1]) }
 }
 
+proof fn over_ends_once(totals: Totals, other: Totals, over: Int, log: [Entry]) {
+  require is_score_after_over(totals, over, log) and is_score_after_over(other, over, log)
+
+  claim totals == other
+}
+
+// A place has just one position to replay from.
+proof fn end_is_reached_once(log: [Entry], count: Int, from: Int, other: Int) {
+  require was_end_at(log, count, from) and was_end_at(log, count, other)
+
+  claim from == other
+}
+
+// A checkpoint that isn't stale is right just if it would be right to make it now.
+proof fn fresh_checkpoint_is_like_new(checkpoint: Checkpoint, log: [Entry]) {
+  require checkpoint.replay_from <= checkpoint.log_size <= log.size
+    and not is_stale_in(checkpoint, log)
+
+  claim was_made_from(checkpoint, log)
+    == (was_end_at(log, checkpoint.totals.balls, checkpoint.replay_from)
+      and is_score_after_over(checkpoint.totals, checkpoint.totals.overs(), log))
+
+  if log.size > checkpoint.log_size {
+    fresh_checkpoint_is_like_new(checkpoint, log[..log.size - 1])
+  }
+}
+
+// So it's right just if a full replay makes the same one.
+pub proof fn replay_tells_if_right(checkpoint: Checkpoint, replayed: [Checkpoint], log: [Entry]) {
+  require checkpoint.replay_from <= checkpoint.log_size <= log.size
+    and not is_stale_in(checkpoint, log)
+  require checkpoint.totals.overs() >= 1
+  require are_checkpoints_after(0, replayed, log) and replayed.size <= Size.max_items()
+
+  claim was_made_from(checkpoint, log) == checkpoint.is_among(replayed)
+
+  fresh_checkpoint_is_like_new(checkpoint, log)
+  if was_made_from(checkpoint, log) {
+    prove checkpoint.totals.overs() <= replayed.size
+    spec right = replayed[checkpoint.totals.overs() - 1]
+    over_ends_once(right.totals, checkpoint.totals, checkpoint.totals.overs(), log)
+    end_is_reached_once(log, right.totals.balls, right.replay_from, checkpoint.replay_from)
+  }
+}
+
 // An over is finished, and has just the runs and wickets of the balls from its first to its last.
 pub proof fn over_has_its_own_balls(over: Over, number: Int, log: [Entry]) {
   require is_over_in(over, number, log)
@@ -587,9 +682,9 @@ pub proof fn overs_meet(over: Over, next: Over, number: Int, log: [Entry]) {
 // had reached its number of balls. Such a checkpoint is still right.
 pub proof fn earlier_checkpoints_still_hold(log: [Entry], count: Size, from: Size) {
   require every entry in log { entry.change is :set(_) }
-  require from <= log.size and balls_in(log[..from]).size == count
+  require from <= log.size and has_just_reached(log[..from], count)
 
-  claim was_end_at(log, count, from)
+  claim was_end_at(log, count, from) and count <= balls_in(log).size
 }
 
 // A new ball or an amendment sets its own ball, and never loses or changes another.

@@ -80,12 +80,17 @@ data Files { log_bytes: List<u8>, checkpoint_bytes: List<u8>, log: List<Entry> }
 spec fn Files.checkpoint_count(self) -> Int { @checkpoint_bytes.size / records.checkpoint_bytes }
 
 // Whether every read so far has found these files. The log may end in a half-written entry, and any
-// checkpoint may be torn, stale or from another log.
-spec fn folder_holds(folder: Path, files: Files) -> Bool {
+// checkpoint may be torn, stale, from another log or forged.
+spec fn has_found(folder: Path, files: Files) -> Bool {
   io.holds(log_path(folder).display(), files.log_bytes)
     and io.holds(checkpoints_path(folder).display(), files.checkpoint_bytes)
     and log_file.is_file_of(files.log_bytes, files.log)
     and is_in_order(files.log)
+}
+
+// The same, with no forged checkpoint that would be trusted.
+spec fn folder_holds(folder: Path, files: Files) -> Bool {
+  has_found(folder, files)
     and checkpoint_file.is_honest(files.checkpoint_bytes, files.log_bytes, files.log)
 }
 
@@ -350,7 +355,8 @@ fn recover(folder: Path, log: io.File, end: log_file.End, corrected: Int? = none
       if holds_up_to(folder, files, end) {
         checkpoint_file.has_checkpoint(files.checkpoint_bytes, over, stored)
           and checkpoint_file.matches_log(stored, files.log_bytes, files.log.size)
-          and innings.was_made_from(checkpoint, files.log)
+          and (innings.is_stale_in(checkpoint, files.log)
+            or innings.was_made_from(checkpoint, files.log))
           and entries == files.log[checkpoint.replay_from..]
       }
     }
@@ -590,6 +596,21 @@ pub fn history(folder: Path) -> Listing<Correction> {
   Listing { items: innings.history(good.items), warnings: good.warnings, damage: good.damage }
 }
 
+// Whether each checkpoint that would be trusted for an earlier over is right.
+spec fn are_right_before(over: Int, files: Files) -> Bool {
+  every earlier: Size, stored: StoredCheckpoint {
+    if earlier < over and is_usable(stored, earlier, files) {
+      innings.was_made_from(stored.checkpoint, files.log)
+    }
+  }
+}
+
+spec fn is_first_wrong(over: Int, files: Files) -> Bool {
+  are_right_before(over, files) and any stored: StoredCheckpoint {
+    is_usable(stored, over, files) and not innings.was_made_from(stored.checkpoint, files.log)
+  }
+}
+
 // Finds the first over whose checkpoint would be trusted, but isn't the one in `replayed`, which
 // has those of a full replay of the entries.
 fn find_wrong_checkpoint(
@@ -599,16 +620,40 @@ fn find_wrong_checkpoint(
   entries: [Entry],
   replayed: [Checkpoint],
 ) -> Size? {
+  proved require log.name == log_path(folder).display()
+  proved require is_in_order(entries) and innings.are_checkpoints_after(0, replayed, entries)
+
+  claim every files: Files {
+    if succeeds and has_found(folder, files) and files.log == entries and end.size == entries.size {
+      if result is some(over) {
+        is_first_wrong(over, files)
+      } else {
+        has_no_checkpoints() or are_right_before(files.checkpoint_count() + 1, files)
+      }
+    }
+  }
+
   file = try checkpoint_file.open(checkpoints_path(folder))
   lowest = innings.lowest_numbers(entries)
   for over in 1..=checkpoint_file.overs(file) {
+    invariant every files: Files {
+      if has_found(folder, files) and files.log == entries and end.size == entries.size {
+        are_right_before(over, files)
+      }
+    }
+
     stored = checkpoint_file.read(file, over) else continue
     checkpoint = stored.checkpoint
-    is_right = replayed.get(over - 1) is some(right)
-      and checkpoint.totals == right.totals
-      and checkpoint.replay_from == right.replay_from
     is_stale = lowest.get(checkpoint.log_size) is some(number) and number <= checkpoint.totals.balls
-    if not (is_right or is_stale) and checkpoint_file.is_from_log(stored, log, end) { return over }
+    prove is_stale == innings.is_stale_in(checkpoint, entries)
+    prove if not is_stale and checkpoint.replay_from <= checkpoint.log_size <= entries.size {
+      innings.was_made_from(checkpoint, entries) == checkpoint.is_among(replayed)
+    } by {
+      innings.replay_tells_if_right(checkpoint, replayed, entries)
+    }
+
+    if is_stale or checkpoint.is_among(replayed) { continue }
+    if checkpoint_file.is_from_log(stored, log, end) { return over }
   }
 
   none
@@ -629,6 +674,18 @@ pub fn check(folder: Path) -> Report {
           or open_to_read failed _
           or (fails LostEnd(lost) and shows_loss(files, lost))
       }
+    }
+  }
+
+  // It passes only checkpoints that are as the claims of `score` and `look_up_over` take them to
+  // be, and otherwise names the first that isn't.
+  claim every files: Files {
+    if succeeds and has_found(folder, files) { has_no_checkpoints() or folder_holds(folder, files) }
+  }
+
+  claim every files: Files {
+    if fails WrongCheckpoint(wrong) and has_found(folder, files) {
+      is_first_wrong(wrong.over, files)
     }
   }
 
@@ -728,16 +785,6 @@ spec fn can_keep(kept: Int, files: Files, entry: Entry) -> Bool {
   }
 }
 
-// Whether there's a right and fresh checkpoint for each of the log's overs after the first `kept`.
-spec fn are_checkpoints_after(kept: Int, checkpoints: [Checkpoint], log: [Entry]) -> Bool {
-  kept + checkpoints.size == balls_in(log).count(ball => ball.kind is :legal) / 6
-    and every index, checkpoint in checkpoints {
-      innings.was_made_from(checkpoint, log)
-        and checkpoint.log_size == log.size
-        and checkpoint.totals.legal_balls == 6 * (kept + index + 1)
-    }
-}
-
 // Whether it keeps the checkpoints up to one that's still good after the entry that was just saved,
 // and has a new one for each later over.
 spec fn is_due(kept: Int, checkpoints: [Checkpoint], end: log_file.End, folder: Path) -> Bool {
@@ -745,7 +792,7 @@ spec fn is_due(kept: Int, checkpoints: [Checkpoint], end: log_file.End, folder: 
     end == new_end and every files: Files {
       if folder_holds(folder, files) {
         can_keep(kept, files, entry)
-          and are_checkpoints_after(kept, checkpoints, files.log + [entry])
+          and innings.are_checkpoints_after(kept, checkpoints, files.log + [entry])
       }
     }
   }
