@@ -11,11 +11,12 @@ import zlib
 BALLS = 1_000_000
 
 
-def run(*arguments, warning=""):
+def run(*arguments, warning="", exit_code=0):
     began = time.monotonic()
     command = [os.environ["PROGRAM"], "game", *arguments]
-    outcome = subprocess.run(command, check=True, capture_output=True, text=True)
+    outcome = subprocess.run(command, capture_output=True, text=True)
     print(f"{time.monotonic() - began:.3f} s: {' '.join(arguments)}")
+    assert outcome.returncode == exit_code, (arguments, outcome.stderr)
     assert warning in outcome.stderr if warning else not outcome.stderr, (arguments, outcome.stderr)
     return outcome.stdout
 
@@ -48,6 +49,16 @@ expect("check", "reopening replays 0 balls from the checkpoint after over 166667
 expect("over 166667", "(balls 999997 to 1000002): 8 runs and 1 wicket, score 1000004/1")
 expect("over 2", "over 2 (balls 7 to 12): 6 runs and 0 wickets, score 12/0")
 
+# The last over but one gets a forged checkpoint, which the amendment below replaces.
+with open("game/checkpoints", "r+b") as checkpoints:
+    checkpoints.seek(-2 * 56, os.SEEK_END)
+    body = bytearray(checkpoints.read(52))
+    body[16] ^= 1
+    checkpoints.seek(-52, os.SEEK_CUR)
+    checkpoints.write(body + struct.pack("<I", zlib.crc32(body)))
+
+assert run("check", warning="the checkpoint after over 166666 doesn't agree", exit_code=4) == ""
+
 # Amending the first ball moves the end of every over.
 shutil.copy("game/checkpoints", "stale")
 expect("amend 1 2 --wide", "amended ball 1: 1000005/1 in 166666.5 overs (1000002 balls)")
@@ -59,6 +70,13 @@ expect("score", "1000005/1 in 166666.5 overs (1000002 balls)")
 expect("check", "reopening replays 1000002 balls from the start")
 expect("over 2", "over 2 (balls 8 to 13): 6 runs and 0 wickets, score 14/0")
 expect("balls", "ball 1000002 (166666.5): 0 runs, out")
+
+# An entry near the end is damaged.
+with open("game/balls.log", "r+b") as log:
+    log.seek(999_990 * 16 + 8)
+    log.write(b"\xff")
+
+assert run("balls", warning="damaged at entry 999991", exit_code=4).count("\n") == 999_990
 
 # The log loses its second half.
 os.truncate("game/balls.log", 500_000 * 16)
