@@ -7,6 +7,7 @@ import server/scenarios {
   remove_file, run_command, set_disk_fault, start_command, write_file,
 }
 import system
+import tasks
 import ./records
 
 with scenarios
@@ -182,7 +183,8 @@ test "only a ball that's there can be removed" {
   })
 }
 
-test "an over has its own wides and no-balls, and none after its sixth legal ball" {
+// The innings that the tickets' longer cases begin with.
+fn with_sixteen_balls(scene: fn()) {
   with_singles(0, () => {
     for ball in [
       "15 --out", "4 --no-ball", "1 --wide", "0 --out", "1 --no-ball", "4", "6", "4", "1 --out",
@@ -191,6 +193,12 @@ test "an over has its own wides and no-balls, and none after its sixth legal bal
       _ = scorer("ball {ball}")
     }
 
+    scene()
+  })
+}
+
+test "an over has its own wides and no-balls, and none after its sixth legal ball" {
+  with_sixteen_balls(() => {
     expect scorer("over 1") == "over 1 (balls 1 to 9): 36 runs and 3 wickets, score 36/3\n"
     expect run_command("game over 2") == failure(1, "there's no finished over 2")
     expect scorer("ball 0 --out") == "saved ball 17: 44/4 in 2.0 overs (17 balls)\n"
@@ -610,6 +618,34 @@ test "a bad last entry is a lost end just if a checkpoint was made from it" {
     bytes[5 * 16 + 8] = 108
     write_file(log, bytes)
     expect run_command("game check") == CommandResult { exit_code: 4, stderr: lost_end(5, 6) }
+  })
+}
+
+test "check gives only the worst news" {
+  with_sixteen_balls(() => {
+    write_file(log, concat([contents(log), contents(log).last_items(16)]))
+    stdout = """
+      ok: 44/3 in 1.5 overs (16 balls), with 0 amendments
+      reopening replays 7 balls from the checkpoint after over 1
+
+      """
+
+    expect run_command("game check") == CommandResult { stdout, stderr: torn }
+
+    var body = copy contents(checkpoints)[..52]
+    body[16] = 94
+    write_file(checkpoints, records.seal(body, 0))
+    expect run_command("game check")
+      == failure(4, "the checkpoint after over 1 doesn't agree with the log")
+
+    flip_bit(2 * 16 + 8)
+    expect run_command("game check") == failure(4, "the log is damaged at entry 3")
+
+    for entries in [8, 1] {
+      cut_log(entries * 16)
+      expect run_command("game check")
+        == CommandResult { exit_code: 4, stderr: lost_end(entries, 9) }
+    }
   })
 }
 
@@ -1075,6 +1111,20 @@ test "an insertion or a removal and another command at once act as if one ran af
 test "an over that's looked up during a change is as it was before, or as it is after" {
   change = each("amend 2 3 --wide", "insert 1 4", "remove 12")
   with_singles(12, () => check_concurrent("game over 2", "game {change}", reads: ["game score"]))
+}
+
+test "two commands at once on a lost end are both saved, and the loss is reported" {
+  with_singles(18, () => {
+    cut_log(11 * 16)
+    (first, second) = simulate(
+      only: [],
+      () => tasks.all(() => run_command("game ball 4"), () => run_command("game amend 1 2")),
+    )
+    expect first.exit_code == 0 and second.exit_code == 0
+    expect (first.stderr + second.stderr).contains(lost_end(11, 18))
+    expect run_command("game over 2").stdout
+      == "over 2 (balls 7 to 12): 9 runs and 0 wickets, score 16/0\n"
+  })
 }
 
 test "two commands at once still take turns when the log has to be copied first" {
