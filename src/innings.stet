@@ -652,7 +652,6 @@ pub proof fn replay_tells_if_right(checkpoint: Checkpoint, replayed: [Checkpoint
 
   fresh_checkpoint_is_like_new(checkpoint, log)
   if was_made_from(checkpoint, log) {
-    prove checkpoint.totals.overs() <= replayed.size
     spec right = replayed[checkpoint.totals.overs() - 1]
     over_ends_once(right.totals, checkpoint.totals, checkpoint.totals.overs(), log)
     end_is_reached_once(log, right.totals.balls, right.replay_from, checkpoint.replay_from)
