@@ -263,6 +263,24 @@ test "a ball that makes no sense is refused" {
   })
 }
 
+test "a ball can have the most runs, and an insertion at the very end counts as one" {
+  with_singles(0, () => {
+    expect scorer("ball 65535 --no-ball --out") == "saved ball 1: 65535/1 in 0.0 overs (1 ball)\n"
+    refused = run_command("game ball 0 --wide")
+    expect refused.exit_code == 2 and refused.stdout == ""
+    expect refused.stderr.contains("a wide or a no-ball adds at least 1 run")
+
+    expect scorer("insert 2 4") == "inserted ball 2: 65539/1 in 0.1 overs (2 balls)\n"
+    expect run_command("game remove 3") == failure(1, "there's no ball 3 to remove")
+    expect run_command("game start") == failure(1, "there's already an innings there")
+    expect scorer("check") == """
+      ok: 65539/1 in 0.1 overs (2 balls), with 0 amendments, 1 insertion and 0 removals
+      reopening replays 2 balls from the start
+
+      """
+  })
+}
+
 test "a ball stays saved if its acknowledgment is lost" {
   with_singles(0, () => {
     process = start_command("game ball 4")
@@ -359,6 +377,25 @@ test "check names the first damaged entry, even if the log's end can't be found"
   with_singles(14, () => {
     for at in [2 * 16 + 8, 12 * 16 + 12] { flip_bit(at) }
     expect run_command("game check") == failure(4, "the log is damaged at entry 3")
+  })
+}
+
+test "damage is worse news than a listing that's lost" {
+  with_singles(9, () => {
+    flip_bit(2 * 16 + 8)
+    process = start_command("game balls")
+    process.close_output()
+    expect process.wait_for_exit(1m) == 4
+    expect process.stderr() == "scorer: the log is damaged at entry 3\n"
+  })
+}
+
+test "a correction to a number below 1 reads the whole log, and so meets any damage" {
+  with_singles(9, () => {
+    flip_bit(2 * 16 + 8)
+    for command in ["amend 0 4", "insert 0 4", "remove -1"] {
+      expect run_command("game {command}") == failure(4, "the log is damaged at entry 3")
+    }
   })
 }
 
