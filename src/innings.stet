@@ -31,7 +31,10 @@ pub data Checkpoint {
   log_size: Size = 0,     // The log's size when the totals were worked out.
 }
 
-pub data NoSuchBall { number: Size }
+// Why a log can't be replayed past one of its entries.
+pub type Damage =
+  | bad_entry(position: Size)   // It can't be read. `position` counts the log's entries from 0.
+  | out_of_order(number: Size)  // It has this number, and the innings has no such place.
 
 // There has been a correction among the checkpoint's balls since it was made. `number` is the
 // lowest that such a correction had.
@@ -140,7 +143,7 @@ pub fn resume(checkpoint: Checkpoint, entries: [Entry]) -> Innings {
     if was_made_from(checkpoint, log)
         and entries == log[checkpoint.replay_from..]
         and is_in_order(log) {
-      never fails NoSuchBall
+      never fails Damage
     }
   }
 
@@ -346,7 +349,7 @@ fn Innings.apply_after(edit self, skipped: Size, entry: Entry) {
 
   index = entry.number - skipped - 1
   places = if entry.change is :remove { @recent.size } else { @recent.size + 1 }
-  if not (0 <= index < places) { fail NoSuchBall { number: entry.number } }
+  if not (0 <= index < places) { fail Damage.out_of_order(entry.number) }
 
   @log_size += 1
   match entry.change {

@@ -13,7 +13,7 @@ test "the last amendment of a ball is the one that counts" {
 
 test "an entry is refused unless it's for an earlier ball or the next one" {
   number = each(0, 3)
-  expect replay([single(1), single(number)]) fails NoSuchBall { .. }
+  expect replay([single(1), single(number)]) fails Damage.out_of_order(_)
 }
 
 fn singles(count: Size) -> List<Entry> { List.filled_by(count, index => single(index + 1)) }
@@ -72,7 +72,7 @@ fn runs_of(innings: Innings) -> List<u16> { innings.replayed_balls().map(ball =>
 test "an inserted ball takes its number, and later entries go by the new numbers" {
   log = singles(2) + [insertion(1, 2), insertion(4, 3), insertion(3, 4), wide(2), single(6)]
   expect runs_of(replay(log)) == [2, 5, 4, 1, 3, 1]
-  expect replay(log + [insertion(each(0, 8), 1)]) fails NoSuchBall { .. }
+  expect replay(log + [insertion(each(0, 8), 1)]) fails Damage.out_of_order(_)
 }
 
 test "an insertion makes stale just the checkpoints whose balls it moves" {
@@ -95,7 +95,7 @@ test "a removal moves the later balls down, and frees the last number for a new 
   log = singles(2) + [wide(3), removal(1), single(3)]
   expect runs_of(replay(log)) == [1, 5, 1]
   expect history(log) == [:removed(1, Ball { runs: 1 })]
-  expect replay(log + [removal(each(0, 4))]) fails NoSuchBall { .. }
+  expect replay(log + [removal(each(0, 4))]) fails Damage.out_of_order(_)
 }
 
 test "a removal makes stale just the checkpoints that include its ball" {

@@ -2,18 +2,16 @@
 // entry is synced before the next is written. So a crash can tear only the last record, and a bad
 // record anywhere else is damage.
 import io
-import ./innings { Entry }
+import ./innings { Damage, Entry }
 import ./records { entry_bytes }
-
-// `position` counts the log's entries from 0.
-pub data Damaged { position: Size }
 
 // Where the log's whole entries end: their number, and a checksum of them all. With `is_torn`, a
 // bad record follows, which was half-written or has been damaged since.
 pub data End { size: Size, checksum: u32, is_torn: Bool = false }
 
-// What follows the entries that can be read from the start of the file.
-pub type Rest = nothing | torn | damaged
+// A whole log, or the entries before its first damage. `end` is that of the whole file either way,
+// unless the damage hides it.
+pub data Scan { entries: List<Entry>, damage: Damage?, end: End? }
 
 // In the claims, `contents` is the file's bytes, and `log` is the entries that they stand for.
 pub spec fn checksum_in(contents: [u8], size: Int) -> u32 {
@@ -101,8 +99,10 @@ pub fn find_end(file: io.File) -> End {
   }
 
   claim every contents: List<u8> {
-    if fails Damaged(at) and io.holds(file.name, contents) {
-      not is_intact_at(contents, at.position) and contents.size > (at.position + 1) * entry_bytes
+    if fails Damage(damage) and io.holds(file.name, contents) {
+      damage is :bad_entry(position)
+        and not is_intact_at(contents, position)
+        and contents.size > (position + 1) * entry_bytes
     }
   }
 
@@ -111,7 +111,7 @@ pub fn find_end(file: io.File) -> End {
   size = if is_torn { slots - 1 } else { slots }
 
   // Damage to one checksum makes the next record look torn too, and that one mustn't be cut off.
-  if is_torn and size > 0 and not is_intact(file, size - 1) { fail Damaged { position: size - 1 } }
+  if is_torn and size > 0 and not is_intact(file, size - 1) { fail Damage.bad_entry(size - 1) }
   End { size, checksum: checksum_at(file, size), is_torn }
 }
 
@@ -137,33 +137,31 @@ pub fn read(file: io.File, from: Size, end: End) -> List<Entry> {
   }
 
   entries = read_good(file, from, end.size)
-  if from + entries.size < end.size { fail Damaged { position: from + entries.size } }
+  if from + entries.size < end.size { fail Damage.bad_entry(from + entries.size) }
   entries
 }
 
-// Reads the whole log, or as much as comes before its first damaged entry.
-pub fn read_until_damage(file: io.File) -> (List<Entry>, Rest) {
+// Reads the whole log, or as much as comes before its first bad entry.
+pub fn scan(file: io.File) -> Scan {
   claim never uses files except [files.read]
+  claim if succeeds and result.end is none { result.damage is not none }
+  claim if succeeds and result.damage is some(damage) { damage == :bad_entry(result.entries.size) }
   claim every contents: List<u8> {
     if succeeds and io.holds(file.name, contents) {
-      begins_with(contents, result.0)
-        and has_no_entry_at(contents, result.0.size)
-        and (result.1 is :damaged) == not is_file_of(contents, result.0)
-        and (result.1 is :nothing) == (contents.size == result.0.size * entry_bytes)
+      begins_with(contents, result.entries)
+        and has_no_entry_at(contents, result.entries.size)
+        and (result.damage is none) == is_file_of(contents, result.entries)
+        and if result.damage is none {
+          result.end is some(end) and is_end_of(end, contents, result.entries)
+        }
     }
   }
 
-  end = find_end(file) catch Damaged(at) { return (read_good(file, 0, at.position), :damaged) }
-  entries = read_good(file, 0, end.size)
-  rest: Rest = if entries.size < end.size {
-    :damaged
-  } else if end.is_torn {
-    :torn
-  } else {
-    :nothing
-  }
-
-  (entries, rest)
+  end = some(find_end(file)) catch Damage(_) { none }
+  size = end?.size else (file.size() / entry_bytes)
+  entries = read_good(file, 0, size)
+  damage: Damage? = if entries.size < size or end is none { :bad_entry(entries.size) } else { none }
+  Scan { entries, damage, end }
 }
 
 // Reads the entries between two positions, but stops at a bad one.

@@ -51,13 +51,13 @@ test "a wrong byte in any other entry is damage" {
   add([1, 2, 3])
   at = each(0..32)
   flip_byte(at)
-  expect numbers_from(0) fails Damaged { position } and position == at / 16
+  expect numbers_from(0) fails Damage.bad_entry(position) and position == at / 16
 }
 
 test "a good last entry isn't taken for torn because the checksum before it is damaged" {
   add([1, 2])
   flip_byte(each(12..16))
-  expect find_end(io.open("log")) fails Damaged { position: 0 }
+  expect find_end(io.open("log")) fails Damage.bad_entry(0)
 }
 
 // Leaves the log as a run does that's killed between writing its entry and syncing it.

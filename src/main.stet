@@ -4,7 +4,7 @@ import io
 import system
 import unix { Stderr }
 import ./checkpoint_file
-import ./innings { Correction }
+import ./innings { Correction, Damage }
 import ./log_file
 import ./scoring { Ball, Kind, counted }
 import ./store
@@ -152,9 +152,9 @@ fn describe_correction(correction: Correction) -> Text {
 }
 
 // A listing that stops at damage to the log. Its output is still printed.
-data CutShort { output: Text, damage: store.Damage }
+data CutShort { output: Text, damage: Damage }
 
-fn unless_damaged(take output: Text, found: store.Damage?) -> Text {
+fn unless_damaged(take output: Text, found: Damage?) -> Text {
   if found is some(damage) { fail CutShort { output, damage } }
   output
 }
@@ -245,10 +245,10 @@ fn report(exit: Exit, message: Str) -> u8 {
   io.report(exit.code, "scorer: {system.unquoted_line(message)}")
 }
 
-fn report_damage(damage: store.Damage) -> u8 {
+fn report_damage(damage: Damage) -> u8 {
   report(:damaged, match damage {
-    :bad_entry(at) => "the log is damaged at entry {at.position + 1}"
-    :out_of_order(missing) => "the log skips to ball {missing.number}"
+    :bad_entry(position) => "the log is damaged at entry {position + 1}"
+    :out_of_order(number) => "the log skips to ball {number}"
   })
 }
 
@@ -275,9 +275,7 @@ fn main() -> u8 {
       store.LostEnd(lost) => report(:damaged, describe_loss(lost))
       store.WrongCheckpoint(wrong) =>
         report(:damaged, "the checkpoint after over {wrong.over} doesn't agree with the log")
-      store.Damage(damage) => report_damage(damage)
-      innings.NoSuchBall(missing) => report_damage(:out_of_order(missing))
-      log_file.Damaged(at) => report_damage(:bad_entry(at))
+      Damage(damage) => report_damage(damage)
       CutShort(cut) => {
         io.write_stdout(cut.output) catch _ {}  // The damage is worse news than lost output.
         report_damage(cut.damage)

@@ -4,7 +4,7 @@
 import io
 import ./checkpoint_file { Unreadable }
 import ./innings {
-  Checkpoint, Correction, Entry, Innings, Tally, agrees_with, balls_in, is_in_order,
+  Checkpoint, Correction, Damage, Entry, Innings, Tally, agrees_with, balls_in, is_in_order,
 }
 import ./log_file
 import ./records { StoredCheckpoint }
@@ -40,8 +40,6 @@ pub data Warnings { lost_end: LostEnd? = none, unreadable: io.Error? = none, is_
 
 pub data Score { totals: Totals, warnings: Warnings }
 pub data FoundOver { over: Over, warnings: Warnings }
-
-pub type Damage = bad_entry(log_file.Damaged) | out_of_order(innings.NoSuchBall)
 
 // `damage` is the log's first, and the items then come from the entries before it.
 pub data Listing<T> { items: List<T>, warnings: Warnings = Warnings {}, damage: Damage? = none }

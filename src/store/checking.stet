@@ -42,28 +42,25 @@ pub fn check(folder: Path) -> Report {
   }
 
   log = open_to_read(folder)
-  good = read_good_entries(log)
-  (end, lost_end) = {
-    found = log_file.find_end(log)
-    (found, find_lost_end(folder, found))
-  } catch failure {
-    if good.damage is some(damage) { fail damage }  // Only a lost end comes before that.
-    fail failure
-  }
+  scan = scan_in_order(log)
+  warnings = if scan.end is some(end) { find_warnings(folder, end) } else { Warnings {} }
 
-  if lost_end is some(lost) { fail lost }
-  if good.damage is some(damage) { fail damage }
+  // Only the first of these is reported.
+  if warnings.lost_end is some(lost) { fail lost }
+  if scan.damage is some(damage) { fail damage }
+  if warnings.unreadable is some(error) { fail Unreadable { error } }
 
-  whole = innings.replay(good.items)
-  if find_wrong_checkpoint(folder, log, end, good.items, whole.new_checkpoints()) is some(over) {
+  end = scan.end else panic("only damage hides the log's end")
+  whole = innings.replay(scan.entries)
+  if find_wrong_checkpoint(folder, log, end, scan.entries, whole.new_checkpoints()) is some(over) {
     fail WrongCheckpoint { over }
   }
 
   Report {
     totals: whole.totals(),
-    corrections: innings.count_corrections(good.items),
+    corrections: innings.count_corrections(scan.entries),
     checkpoint: recover(folder, log, end).base,
-    warnings: good.warnings,
+    warnings,
   }
 }
 

@@ -13,9 +13,9 @@ pub fn list_balls(folder: Path) -> Listing<Ball> {
     }
   }
 
-  good = read_good_entries(open_to_read(folder))
-  items = innings.replay(good.items).replayed_balls()
-  Listing { items, warnings: good.warnings, damage: good.damage }
+  scan = scan_in_order(open_to_read(folder))
+  items = innings.replay(scan.entries).replayed_balls()
+  Listing { items, warnings: warnings_of(scan), damage: scan.damage }
 }
 
 pub fn history(folder: Path) -> Listing<Correction> {
@@ -30,29 +30,34 @@ pub fn history(folder: Path) -> Listing<Correction> {
     }
   }
 
-  good = read_good_entries(open_to_read(folder))
-  Listing { items: innings.history(good.items), warnings: good.warnings, damage: good.damage }
+  scan = scan_in_order(open_to_read(folder))
+  Listing { items: innings.history(scan.entries), warnings: warnings_of(scan), damage: scan.damage }
 }
 
-fn read_good_entries(log: io.File) -> Listing<Entry> {
-  claim if succeeds { is_in_order(result.items) }
+// Like `log_file.scan`, but it also stops at an entry that's out of order.
+fn scan_in_order(log: io.File) -> log_file.Scan {
+  claim if succeeds { is_in_order(result.entries) }
+  claim if succeeds and result.end is none { result.damage is not none }
   claim every contents: List<u8>, good: List<Entry> {
     if succeeds and io.holds(log.name, contents) and has_good_entries(contents, good) {
-      result.items == good and tells_of_rest(result.damage, result.warnings, contents, good)
+      result.entries == good
+        and tells_of_rest(result.damage, warnings_of(result), contents, good)
+        and if result.damage is none {
+          result.end is some(end) and log_file.is_end_of(end, contents, good)
+        }
     }
   }
 
-  var (items, rest) = log_file.read_until_damage(log)
-  if innings.find_out_of_order(items) is some(position) {
-    missing = innings.NoSuchBall { number: items[position].number }
-    items.truncate(position)
-    return Listing { items, damage: :out_of_order(missing) }
+  var scan = log_file.scan(log)
+  if innings.find_out_of_order(scan.entries) is some(position) {
+    scan.damage = :out_of_order(scan.entries[position].number)
+    scan.entries.truncate(position)
   }
 
-  position = items.size
-  if rest is :damaged {
-    return Listing { items, damage: :bad_entry(log_file.Damaged { position }) }
-  }
+  scan
+}
 
-  Listing { items, warnings: Warnings { is_torn: rest is :torn } }
+// A listing that stops at damage says nothing of the log's last entry.
+fn warnings_of(scan: log_file.Scan) -> Warnings {
+  Warnings { is_torn: scan.damage is none and scan.end is some(end) and end.is_torn }
 }

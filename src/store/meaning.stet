@@ -118,9 +118,9 @@ spec fn has_good_entries(contents: [u8], log: [Entry]) -> Bool {
 spec fn tells_of_rest(damage: Damage?, warnings: Warnings, contents: [u8], log: [Entry]) -> Bool {
   (damage is none) == log_file.is_file_of(contents, log) and match damage {
     none => warnings.is_torn == (contents.size > log.size * records.entry_bytes)
-    some(:bad_entry(at)) => at.position == log.size
-    some(:out_of_order(missing)) => any next: Entry {
-      log_file.has_entry_at(contents, log.size, next) and next.number == missing.number
+    some(:bad_entry(position)) => position == log.size
+    some(:out_of_order(number)) => any next: Entry {
+      log_file.has_entry_at(contents, log.size, next) and next.number == number
     }
   }
 }

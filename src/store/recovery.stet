@@ -48,16 +48,24 @@ fn recover_with_warnings(
     if succeeds and holds_up_to(folder, files, end) { starts_from_usable(result.0, files) }
   }
 
-  var warnings = Warnings { is_torn: end.is_torn }
-  recovered = {
-    warnings.lost_end = find_lost_end(folder, end)
-    recover(folder, log, end, corrected)
-  } catch Unreadable(failure) {
+  var warnings = find_warnings(folder, end)
+  if warnings.unreadable is not none { return (replay_all(log, end), warnings) }
+
+  recovered = recover(folder, log, end, corrected) catch Unreadable(failure) {
     warnings.unreadable = failure.error
     replay_all(log, end)
   }
 
   (recovered, warnings)
+}
+
+// What the ends of the two files show to be wrong.
+fn find_warnings(folder: Path, end: log_file.End) -> Warnings {
+  lost_end = find_lost_end(folder, end) catch Unreadable(failure) {
+    return Warnings { unreadable: failure.error, is_torn: end.is_torn }
+  }
+
+  Warnings { lost_end, is_torn: end.is_torn }
 }
 
 fn find_lost_end(folder: Path, end: log_file.End) -> LostEnd? {
