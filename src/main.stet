@@ -74,6 +74,13 @@ fn describe_loss(lost: store.LostEnd) -> Text {
     + "but a checkpoint was made from {lost.checkpointed}"
 }
 
+fn describe_damage(damage: Damage) -> Text {
+  match damage {
+    :bad_entry(position) => "the log is damaged at entry {position + 1}"
+    :out_of_order(number) => "the log skips to ball {number}"
+  }
+}
+
 // Returns whether the whole line was written, which `Log.line` wouldn't say.
 fn report_loss(lost: store.LostEnd) -> Bool {
   claim any Stderr.write(line) returned outcome {
@@ -100,7 +107,7 @@ fn warn(warnings: store.Warnings) -> Bool {
 }
 
 // Saves a ball or a correction, and returns its acknowledgment.
-fn save(folder: Path, request: store.Request) -> Text {
+fn save(folder: Path, request: store.Request) -> Output {
   saved = store.record(folder, request)
   has_reported_loss = warn(saved.warnings)
   var checkpoint_error = saved.checkpoint_error
@@ -120,7 +127,7 @@ fn save(folder: Path, request: store.Request) -> Text {
     some(:removed(number, was)) => "removed ball {number} ({was.summary()})"
   }
 
-  "{done}: {saved.totals.summary()}\n"
+  Output { text: "{done}: {saved.totals.summary()}\n" }
 }
 
 fn describe_tally(tally: innings.Tally) -> Text {
@@ -151,16 +158,11 @@ fn describe_correction(correction: Correction) -> Text {
   }
 }
 
-// A listing that stops at damage to the log. Its output is still printed.
-data CutShort { output: Text, damage: Damage }
-
-fn unless_damaged(take output: Text, found: Damage?) -> Text {
-  if found is some(damage) { fail CutShort { output, damage } }
-  output
-}
+// What a command prints. With `damage`, it's a listing that had to stop there.
+data Output { text: Text, damage: Damage? = none }
 
 // Returns what to print. Nothing is printed while the files are locked.
-fn run(folder: Path, command: Command) -> Text {
+fn run(folder: Path, command: Command) -> Output {
   // What's recorded is what the command asked for, once, and it's acknowledged just when it's
   // saved.
   claim before store.record(at, request) {
@@ -180,14 +182,18 @@ fn run(folder: Path, command: Command) -> Text {
 
   claim before store.start(at) { at == folder and command is :start }
   claim if succeeds and command is :score {
-    any store.score(at) returned score { at == folder and result == "{score.totals.summary()}\n" }
+    any store.score(at) returned score {
+      at == folder and result.text == "{score.totals.summary()}\n"
+    }
   }
 
   claim if succeeds and command is :over(number) {
     any store.look_up_over(at, asked) returned found {
-      at == folder and asked == number and result == "{found.over.summary()}\n"
+      at == folder and asked == number and result.text == "{found.over.summary()}\n"
     }
   }
+
+  claim if succeeds and result.damage is not none { command is :balls | :history }
 
   // Nothing is shown without its warnings.
   claim after store.score(_) returned score { warn(score.warnings) called }
@@ -200,7 +206,7 @@ fn run(folder: Path, command: Command) -> Text {
   match command {
     :start => {
       store.start(folder)
-      "started a new innings\n"
+      Output { text: "started a new innings\n" }
     }
     :ball(delivery) => save(folder, :bowl(delivery.ball()))
     :amend(number, delivery) => save(folder, :amend(number, delivery.ball()))
@@ -209,27 +215,28 @@ fn run(folder: Path, command: Command) -> Text {
     :score => {
       score = store.score(folder)
       _ = warn(score.warnings)
-      "{score.totals.summary()}\n"
+      Output { text: "{score.totals.summary()}\n" }
     }
     :over(number) => {
       found = store.look_up_over(folder, number)
       _ = warn(found.warnings)
-      "{found.over.summary()}\n"
+      Output { text: "{found.over.summary()}\n" }
     }
     :balls => {
       balls = store.list_balls(folder)
       _ = warn(balls.warnings)
-      unless_damaged(scoring.scorecard(balls.items), balls.damage)
+      Output { text: scoring.scorecard(balls.items), damage: balls.damage }
     }
     :history => {
       corrections = store.history(folder)
       _ = warn(corrections.warnings)
-      unless_damaged(corrections.items.map(describe_correction).join(""), corrections.damage)
+      text = corrections.items.map(describe_correction).join("")
+      Output { text, damage: corrections.damage }
     }
     :check => {
       found = store.check(folder)
       _ = warn(found.warnings)
-      describe(found)
+      Output { text: describe(found) }
     }
   }
 }
@@ -245,18 +252,10 @@ fn report(exit: Exit, message: Str) -> u8 {
   io.report(exit.code, "scorer: {system.unquoted_line(message)}")
 }
 
-fn report_damage(damage: Damage) -> u8 {
-  report(:damaged, match damage {
-    :bad_entry(position) => "the log is damaged at entry {position + 1}"
-    :out_of_order(number) => "the log skips to ball {number}"
-  })
-}
-
 fn main() -> u8 {
   claim run.calls.size <= 1
-  claim before io.write_stdout(output) {
-    (any run(_, _) returned text { output == text })
-      or (any run(_, _) failed CutShort(cut) { output == cut.output })
+  claim before io.write_stdout(text) {
+    any run(_, _) returned output { text == output.text }
   }
 
   options = cli.read<Options>("scorer") catch e { return cli.report(e) }
@@ -275,17 +274,18 @@ fn main() -> u8 {
       store.LostEnd(lost) => report(:damaged, describe_loss(lost))
       store.WrongCheckpoint(wrong) =>
         report(:damaged, "the checkpoint after over {wrong.over} doesn't agree with the log")
-      Damage(damage) => report_damage(damage)
-      CutShort(cut) => {
-        io.write_stdout(cut.output) catch _ {}  // The damage is worse news than lost output.
-        report_damage(cut.damage)
-      }
+      Damage(damage) => report(:damaged, describe_damage(damage))
       checkpoint_file.Unreadable(failure) => report(:file_error, "{failure.error}")
       io.Error(failure) => report(:file_error, "{failure}")
     }
   }
 
-  io.write_stdout(output) catch e {
+  if output.damage is some(damage) {
+    io.write_stdout(output.text) catch _ {}  // The damage is worse news than lost output.
+    return report(:damaged, describe_damage(damage))
+  }
+
+  io.write_stdout(output.text) catch e {
     return report(:output_lost, "the command succeeded, but its output was lost: {e}")
   }
 
