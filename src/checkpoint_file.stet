@@ -10,6 +10,10 @@ import ./records { StoredCheckpoint, checkpoint_bytes }
 // from the log, which is the only kind that may stop a match.
 pub data Unreadable { error: io.Error }
 
+// A change to the file: all but its first `kept` checkpoints are discarded, and these are added.
+// They were made from the log that ends at `end`.
+pub data Rebuild { kept: Size, checkpoints: List<Checkpoint>, end: log_file.End }
+
 // Whether these bytes have an intact record of this checkpoint, after `index` other records.
 spec fn has_record_at(contents: [u8], index: Int, stored: StoredCheckpoint) -> Bool {
   at = index * checkpoint_bytes
@@ -183,17 +187,17 @@ fn is_only_name(path: Path, file: io.File) -> Bool {
   named.is_same_file(opened) and named.links == 1
 }
 
-// Discards all but the first `kept` checkpoints, and adds those that were made from the log that
-// ends at `end`.
+// Carries out the rebuild.
 //
 // The caller has the log's lock, so no other command has this file's. If it's taken, another
 // program has it, or this file is the log itself under a second name. Either way, this fails with
 // `busy` and changes nothing. It also fails rather than write through a link of either kind.
-pub fn replace_after(path: Path, kept: Size, checkpoints: [Checkpoint], end: log_file.End) {
+pub fn write(path: Path, rebuild: Rebuild) {
   claim before io.open_appender(opened, _, wait, _) { opened == path and wait == 0s }
-  claim before io.Appender.cut_to(_, size) { size == kept * checkpoint_bytes }
+  claim before io.Appender.cut_to(_, size) { size == rebuild.kept * checkpoint_bytes }
   claim before io.Appender.add(file, added) {
-    file.size == kept * checkpoint_bytes and are_records_of(added, checkpoints, end.checksum)
+    file.size == rebuild.kept * checkpoint_bytes
+      and are_records_of(added, rebuild.checkpoints, rebuild.end.checksum)
   }
 
   // It changes only a file that has this very name, and no other.
@@ -210,8 +214,8 @@ pub fn replace_after(path: Path, kept: Size, checkpoints: [Checkpoint], end: log
   // It writes unless there's nothing to add and nothing to discard.
   claim if succeeds {
     io.Appender.add returned _
-      or (checkpoints.is_empty() and any io.stat_no_follow(at) returned found {
-        at == path and (found?.size else 0) == kept * checkpoint_bytes
+      or (rebuild.checkpoints.is_empty() and any io.stat_no_follow(at) returned found {
+        at == path and (found?.size else 0) == rebuild.kept * checkpoint_bytes
       })
   }
 
@@ -227,11 +231,11 @@ pub fn replace_after(path: Path, kept: Size, checkpoints: [Checkpoint], end: log
     io.Appender.sync,
   ]
 
-  kept_bytes = kept * checkpoint_bytes
+  kept_bytes = rebuild.kept * checkpoint_bytes
   size = stat_unless_link(path)?.size else 0
-  if checkpoints.is_empty() and size == kept_bytes { return }
+  if rebuild.checkpoints.is_empty() and size == kept_bytes { return }
 
-  added = encode_all(checkpoints, end.checksum)
+  added = encode_all(rebuild.checkpoints, rebuild.end.checksum)
   var file = io.open_appender(path, wait: 0s)
   if not is_only_name(path, file.file) {
     fail io.Error { path: "{file.file.name} (which is a link to another file)", reason: :denied }
@@ -243,7 +247,7 @@ pub fn replace_after(path: Path, kept: Size, checkpoints: [Checkpoint], end: log
 }
 
 // A file that has only this log's checkpoints stays so when the log grows, and wherever a kill
-// stops `replace_after`. So in such a file, recovery takes nothing on trust.
+// stops `write`. So in such a file, recovery takes nothing on trust.
 pub proof fn stays_made_from_log(
   contents: [u8],
   log: [Entry],

@@ -27,7 +27,7 @@ claim before log_file.find_end(log) {
 claim before store.finish_rebuild(folder, rebuild) {
   any store.record(at, _) returned saved {
     at == folder
-      and saved.postponed == some(rebuild)
+      and saved.update == :postponed(rebuild)
       and saved.warnings.lost_end is some(lost)
       and report_loss(lost) returned true
   }
@@ -106,18 +106,21 @@ fn warn(warnings: store.Warnings) -> Bool {
   has_reported_loss
 }
 
+fn warn_of_failed_update(saved: store.Saved, error: io.Error) {
+  what = if saved.correction is some(:removed(_, _)) { "removal" } else { "ball" }
+  Log.line("scorer: the {what} is saved, but the checkpoints couldn't be updated: {error}")
+}
+
 // Saves a ball or a correction, and returns its acknowledgment.
 fn save(folder: Path, request: store.Request) -> Output {
   saved = store.record(folder, request)
   has_reported_loss = warn(saved.warnings)
-  var checkpoint_error = saved.checkpoint_error
-  if has_reported_loss and saved.postponed is some(rebuild) {
-    store.finish_rebuild(folder, rebuild) catch e { checkpoint_error = e }
-  }
-
-  if checkpoint_error is some(e) {
-    what = if saved.correction is some(:removed(_, _)) { "removal" } else { "ball" }
-    Log.line("scorer: the {what} is saved, but the checkpoints couldn't be updated: {e}")
+  match saved.update {
+    :done => {}
+    :failed(e) => warn_of_failed_update(saved, e)
+    :postponed(rebuild) => if has_reported_loss {
+      store.finish_rebuild(folder, rebuild) catch e { warn_of_failed_update(saved, e) }
+    }
   }
 
   done = match saved.correction {

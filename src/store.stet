@@ -2,7 +2,7 @@
 // each over. The log is the only truth, and the checkpoints can always be made again from it. The
 // lock on the log covers the whole folder.
 import io
-import ./checkpoint_file { Unreadable }
+import ./checkpoint_file { Rebuild, Unreadable }
 import ./innings {
   Checkpoint, Correction, Damage, Entry, Innings, Tally, agrees_with, balls_in, is_in_order,
 }
@@ -44,18 +44,20 @@ pub data FoundOver { over: Over, warnings: Warnings }
 // `damage` is the log's first, and the items then come from the entries before it.
 pub data Listing<T> { items: List<T>, warnings: Warnings = Warnings {}, damage: Damage? = none }
 
-// The change to the checkpoints that's due once the log ends at `end`.
-pub type Rebuild { kept: Size, checkpoints: List<Checkpoint>, end: log_file.End }
+// What became of the checkpoints after an entry was saved. If they aren't brought up to date, the
+// next ball or correction tries again.
+pub type CheckpointUpdate =
+  | done
+  | failed(io.Error)
+  | postponed(Rebuild)  // It would discard the only sign of a lost end, so the report comes first.
 
-// What the scorer is told once an entry is safe on disk. If the checkpoints couldn't be brought up
-// to date, the next ball or correction tries again.
+// What the scorer is told once an entry is safe on disk.
 pub data Saved {
   number: Size,
   correction: Correction?,  // This is none for a new ball.
   totals: Totals,
   warnings: Warnings,
-  checkpoint_error: io.Error? = none,
-  postponed: Rebuild? = none,  // This would discard the only sign of `warnings.lost_end`.
+  update: CheckpointUpdate,
 }
 
 // `checkpoint` has the totals that reopening starts from.

@@ -255,7 +255,7 @@ test "a rebuild that was put off neither waits for another command, nor undoes i
   start_with_singles(18)
   io.open_to_write(log_path(game)).resize(11 * entry_bytes)
   before = saved_checkpoints()
-  first = record(game, :bowl(single)).postponed else panic("the log has lost its end")
+  :postponed(first) = record(game, :bowl(single)).update else panic("the log has lost its end")
   {
     _reader = open_to_read(game)
     expect finish_rebuild(game, first) fails io.Error { reason: :busy, .. }
@@ -265,9 +265,12 @@ test "a rebuild that was put off neither waits for another command, nor undoes i
   expect saved.warnings.lost_end == LostEnd { entries: 12, checkpointed: 18 }
   expect saved_checkpoints() == before
 
-  finish_rebuild(game, saved.postponed else panic("the log has lost its end"))
+  :postponed(second) = saved.update else panic("the log has lost its end")
+  finish_rebuild(game, second)
   expect finish_rebuild(game, first) fails io.Error { reason: :changed, .. }
-  expect_up_to_date(saved, [wide] + List.filled(11, single))
+  balls = [wide] + List.filled(11, single)
+  expect saved.totals == model_totals(balls)
+  expect_checkpoints_of(balls)
 }
 
 test "an innings that can be started works, and harms nothing that was in its folder" {
@@ -286,9 +289,7 @@ test "an innings that can be started works, and harms nothing that was in its fo
   start("home") catch Refusal(_) { is_started = false }
   expect is_started or name != "notes"
   if is_started {
-    for _ in 0..7 {
-      expect record("home", :bowl(single)).checkpoint_error is none
-    }
+    for _ in 0..7 { expect record("home", :bowl(single)).update is :done }
   }
 
   expect io.read(own) == "mine".bytes
@@ -339,14 +340,14 @@ test "whoever has the checkpoints' lock, a ball is saved at once and the log is 
   expect after.starts_with(before) and after.size == before.size + entry_bytes
   if tangle is :link_to_log {
     expect check(game) fails Unreadable { .. }
-    expect score(game).totals == saved.totals and saved.checkpoint_error is not none
+    expect score(game).totals == saved.totals and saved.update is :failed(_)
     return
   }
 
   expect check(game).totals == saved.totals
 
   // It warns unless they're up to date, as they can be once a copy has parted a hard link.
-  expect saved.checkpoint_error is not none or reopen().base.overs() == saved.totals.overs()
+  expect saved.update is :failed(_) or reopen().base.overs() == saved.totals.overs()
 }
 
 // Holds the writer's lock for a while with a ball in the log, and then takes the ball back, as a
@@ -650,12 +651,14 @@ fn expect_overs_of(balls: [Ball], is_torn: Bool = false) {
   expect named_files() == before
 }
 
-// After a command that finishes, the last checkpoint is at the last legal ball of the last over.
 fn expect_up_to_date(saved: Saved, balls: [Ball]) {
-  totals = model_totals(balls)
-  expect saved.totals == totals and saved.checkpoint_error is none
+  expect saved.totals == model_totals(balls) and saved.update is :done
+  expect_checkpoints_of(balls)
+}
 
-  overs = totals.legal_balls / 6
+// After a command that finishes, the last checkpoint is at the last legal ball of the last over.
+fn expect_checkpoints_of(balls: [Ball]) {
+  overs = model_totals(balls).legal_balls / 6
   var included = 0, legal_balls = 0
   while legal_balls < overs * 6 {
     if balls[included].kind is not :wide | :no_ball { legal_balls += 1 }

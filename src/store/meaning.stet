@@ -175,12 +175,12 @@ spec fn can_keep(kept: Int, files: Files, entry: Entry) -> Bool {
 
 // Whether it keeps the checkpoints up to one that's still good after the entry that was just saved,
 // and has a new one for each later over.
-spec fn is_due(kept: Int, checkpoints: [Checkpoint], end: log_file.End, folder: Path) -> Bool {
+spec fn is_due(rebuild: Rebuild, folder: Path) -> Bool {
   any log_file.append(_, _, entry) returned new_end {
-    end == new_end and every files: Files {
+    rebuild.end == new_end and every files: Files {
       if folder_holds(folder, files) {
-        can_keep(kept, files, entry)
-          and innings.are_checkpoints_after(kept, checkpoints, files.log + [entry])
+        can_keep(rebuild.kept, files, entry)
+          and innings.are_checkpoints_after(rebuild.kept, rebuild.checkpoints, files.log + [entry])
       }
     }
   }

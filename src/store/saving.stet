@@ -34,14 +34,14 @@ pub fn record(folder: Path, request: Request) -> Saved {
   claim succeeds == (log_file.append returned _)
   claim log_file.append.calls.size <= 1
   claim before log_file.append(_, _, entry) { is_entry_for(entry, request) }
-  claim before checkpoint_file.replace_after(_, _, _, _) { log_file.append returned _ }
+  claim before checkpoint_file.write(_, _) { log_file.append returned _ }
   claim never uses files except [
     files.read,
     open_to_write,
     io.open_to_write,
     log_file.append,
     io.remove,
-    checkpoint_file.replace_after,
+    checkpoint_file.write,
   ]
 
   // A refusal comes before the mark is made or any entry or checkpoint is written.
@@ -106,36 +106,34 @@ pub fn record(folder: Path, request: Request) -> Saved {
   // The checkpoints are kept up to one that's still good, and each later over gets a new one.
   // That's put off only for a lost end, and left undone only with an error.
   claim if succeeds {
-    (result.checkpoint_error is none and result.postponed is none)
-      == (checkpoint_file.replace_after returned _)
+    (result.update is :done) == (checkpoint_file.write returned _)
   }
 
   claim if succeeds and result.warnings.unreadable is none {
     if result.warnings.lost_end is none {
-      checkpoint_file.replace_after called
+      checkpoint_file.write called
     } else {
-      result.postponed is not none
+      result.update is :postponed(_)
     }
   }
 
-  claim before checkpoint_file.replace_after(path, kept, checkpoints, end) {
-    path == checkpoints_path(folder) and is_due(kept, checkpoints, end, folder)
+  claim before checkpoint_file.write(path, rebuild) {
+    path == checkpoints_path(folder) and is_due(rebuild, folder)
   }
 
-  claim if succeeds and result.postponed is some(rebuild) {
-    result.warnings.lost_end is not none
-      and is_due(rebuild.kept, rebuild.checkpoints, rebuild.end, folder)
+  claim if succeeds and result.update is :postponed(rebuild) {
+    result.warnings.lost_end is not none and is_due(rebuild, folder)
   }
 
   // It never changes checkpoints that show a loss, or that it couldn't read.
-  claim before checkpoint_file.replace_after(_, _, _, _) {
+  claim before checkpoint_file.write(_, _) {
     every files: Files {
       if folder_holds(folder, files) { is_loss_in(none, files) }
     }
   }
 
   claim if succeeds and result.warnings.unreadable is not none {
-    checkpoint_file.replace_after never called and result.postponed is none
+    checkpoint_file.write never called and result.update is :failed(_)
   }
 
   var log = open_to_write(folder)
@@ -149,22 +147,7 @@ pub fn record(folder: Path, request: Request) -> Saved {
 
   // The entry is now saved. A failure from here on would have the scorer enter it twice.
   io.remove(mark_path(folder), durable: false) catch _ {}  // If it stays, it only costs a copy.
-  var saved = Saved { number: entry.number, correction, totals: current.totals(), warnings }
-  prove every files: Files {
-    if folder_holds(folder, files) { warns_of_loss(saved.warnings, files) }
-  }
-
-  kept = current.base.overs()
-  if warnings.unreadable is some(e) {
-    saved.checkpoint_error = e  // They may show a loss, so they're left as they are.
-  } else if warnings.lost_end is not none {
-    saved.postponed = Rebuild { kept, checkpoints: current.new_checkpoints(), end: new_end }
-  } else {
-    path = checkpoints_path(folder)
-    checkpoint_file.replace_after(path, kept, current.new_checkpoints(), new_end) catch e {
-      saved.checkpoint_error = e
-    }
-  }
-
-  saved
+  totals = current.totals()
+  update = update_checkpoints(folder, current, new_end, warnings)
+  Saved { number: entry.number, correction, totals, warnings, update }
 }
