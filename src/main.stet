@@ -29,7 +29,7 @@ claim before store.finish_rebuild(folder, rebuild) {
     at == folder
       and saved.update == :postponed(rebuild)
       and saved.warnings.lost_end is some(lost)
-      and report_loss(lost) returned true
+      and warn_of_loss(lost) returned true
   }
 }
 
@@ -82,7 +82,7 @@ fn describe_damage(damage: Damage) -> Text {
 }
 
 // Returns whether the whole line was written, which `Log.line` wouldn't say.
-fn report_loss(lost: store.LostEnd) -> Bool {
+fn warn_of_loss(lost: store.LostEnd) -> Bool {
   claim any Stderr.write(line) returned outcome {
     line == "scorer: {describe_loss(lost)}\n".bytes and result == (outcome is :done)
   }
@@ -90,11 +90,8 @@ fn report_loss(lost: store.LostEnd) -> Bool {
   Stderr.write("scorer: {describe_loss(lost)}\n") is :done
 }
 
-// Returns whether it reported a lost end.
-fn warn(warnings: store.Warnings) -> Bool {
-  claim if warnings.lost_end is some(lost) { report_loss(lost) called }
-
-  has_reported_loss = warnings.lost_end is some(lost) and report_loss(lost)
+// Gives the warnings that follow any report of a lost end.
+fn warn_of_other_trouble(warnings: store.Warnings) {
   if warnings.unreadable is some(e) {
     Log.line("scorer: the checkpoints couldn't be read, so the whole log was replayed: {e}")
   }
@@ -102,8 +99,16 @@ fn warn(warnings: store.Warnings) -> Bool {
   if warnings.is_torn {
     Log.line("scorer: the log's last entry was half-written or damaged, and isn't counted")
   }
+}
 
-  has_reported_loss
+fn warn(warnings: store.Warnings) {
+  if warnings.lost_end is some(lost) { _ = warn_of_loss(lost) }
+  warn_of_other_trouble(warnings)
+}
+
+spec fn has_warned(warnings: store.Warnings) -> Bool {
+  warn_of_other_trouble(warnings) called
+    and if warnings.lost_end is some(lost) { warn_of_loss(lost) called }
 }
 
 fn warn_of_failed_update(saved: store.Saved, error: io.Error) {
@@ -114,7 +119,8 @@ fn warn_of_failed_update(saved: store.Saved, error: io.Error) {
 // Saves a ball or a correction, and returns its acknowledgment.
 fn save(folder: Path, request: store.Request) -> Output {
   saved = store.record(folder, request)
-  has_reported_loss = warn(saved.warnings)
+  has_reported_loss = saved.warnings.lost_end is some(lost) and warn_of_loss(lost)
+  warn_of_other_trouble(saved.warnings)
   match saved.update {
     :done => {}
     :failed(e) => warn_of_failed_update(saved, e)
@@ -199,12 +205,12 @@ fn run(folder: Path, command: Command) -> Output {
   claim if succeeds and result.damage is not none { command is :balls | :history }
 
   // Nothing is shown without its warnings.
-  claim after store.score(_) returned score { warn(score.warnings) called }
-  claim after store.look_up_over(_, _) returned found { warn(found.warnings) called }
-  claim after store.record(_, _) returned saved { warn(saved.warnings) called }
-  claim after store.list_balls(_) returned balls { warn(balls.warnings) called }
-  claim after store.history(_) returned corrections { warn(corrections.warnings) called }
-  claim after store.check(_) returned found { warn(found.warnings) called }
+  claim after store.score(_) returned score { has_warned(score.warnings) }
+  claim after store.look_up_over(_, _) returned found { has_warned(found.warnings) }
+  claim after store.record(_, _) returned saved { has_warned(saved.warnings) }
+  claim after store.list_balls(_) returned balls { has_warned(balls.warnings) }
+  claim after store.history(_) returned corrections { has_warned(corrections.warnings) }
+  claim after store.check(_) returned found { has_warned(found.warnings) }
 
   match command {
     :start => {
@@ -217,28 +223,28 @@ fn run(folder: Path, command: Command) -> Output {
     :remove(number) => save(folder, :remove(number))
     :score => {
       score = store.score(folder)
-      _ = warn(score.warnings)
+      warn(score.warnings)
       Output { text: "{score.totals.summary()}\n" }
     }
     :over(number) => {
       found = store.look_up_over(folder, number)
-      _ = warn(found.warnings)
+      warn(found.warnings)
       Output { text: "{found.over.summary()}\n" }
     }
     :balls => {
       balls = store.list_balls(folder)
-      _ = warn(balls.warnings)
+      warn(balls.warnings)
       Output { text: scoring.scorecard(balls.items), damage: balls.damage }
     }
     :history => {
       corrections = store.history(folder)
-      _ = warn(corrections.warnings)
+      warn(corrections.warnings)
       text = corrections.items.map(describe_correction).join("")
       Output { text, damage: corrections.damage }
     }
     :check => {
       found = store.check(folder)
-      _ = warn(found.warnings)
+      warn(found.warnings)
       Output { text: describe(found) }
     }
   }
