@@ -12,6 +12,21 @@ pub type Change =
 // `number` counts every delivery from 1, as the balls stood when the entry was logged.
 pub data Entry { number: Size, change: Change }
 
+// Whether an innings of `count` balls has a place for it.
+fn Entry.fits(self, count: Int) -> Bool {
+  places = if @change is :remove { count } else { count + 1 }
+  1 <= @number <= places
+}
+
+// The number of balls that it leaves in an innings of `count`, which it has to fit.
+fn Entry.count_after(self, count: Int) -> Int {
+  match @change {
+    :set(_) => max(count, @number)
+    :insert(_) => count + 1
+    :remove => count - 1
+  }
+}
+
 // What an entry did, other than record a new ball. The number is the one its ball had at the time.
 pub type Correction =
   | amended(number: Size, ball: Ball, was: Ball)
@@ -30,6 +45,9 @@ pub data Checkpoint {
   replay_from: Size = 0,  // The balls after the over were all logged from here on.
   log_size: Size = 0,     // The log's size when the totals were worked out.
 }
+
+// Whether an entry with this number makes the checkpoint stale, if it's logged after that was made.
+pub fn Checkpoint.is_made_stale_by(self, number: Int) -> Bool { 1 <= number <= @totals.balls }
 
 // Why a log can't be replayed past one of its entries.
 pub type Damage =
@@ -150,7 +168,7 @@ pub fn resume(checkpoint: Checkpoint, entries: [Entry]) -> Innings {
   // This comes first, so that nothing else in a stale checkpoint can matter.
   for at, entry in entries {
     is_later = checkpoint.replay_from + at >= checkpoint.log_size
-    if is_later and 1 <= entry.number <= checkpoint.totals.balls {
+    if is_later and checkpoint.is_made_stale_by(entry.number) {
       earliest = entries[at..].min_by(later => later.number) else panic("it has this entry")
       fail Stale { number: earliest.number }
     }
@@ -196,7 +214,7 @@ pub fn Checkpoint.totals_unless_stale(self, since: [Entry]) -> Totals? {
     fresh_checkpoint_is_right(self, log)
   }
 
-  if since.any(entry => 1 <= entry.number <= @totals.balls) { none } else { @totals }
+  if since.any(entry => @is_made_stale_by(entry.number)) { none } else { @totals }
 }
 
 // Whether it says the same as its over's checkpoint in a list of every over's, whenever it was
@@ -240,13 +258,8 @@ pub fn find_out_of_order(entries: [Entry]) -> Size? {
   for at, entry in entries {
     invariant is_in_order(entries[..at]) and balls == balls_in(entries[..at]).size
 
-    places = if entry.change is :remove { balls } else { balls + 1 }
-    if not (1 <= entry.number <= places) { return at }
-    match entry.change {
-      :set(_) => balls = max(balls, entry.number)
-      :insert(_) => balls += 1
-      :remove => balls -= 1
-    }
+    if not entry.fits(balls) { return at }
+    balls = entry.count_after(balls)
   }
 
   none
@@ -289,17 +302,12 @@ pub fn count_corrections(entries: [Entry]) -> Tally {
     }
 
     match entry.change {
-      :set(_) if entry.number > balls => balls += 1
-      :set(_) => tally.amendments += 1
-      :insert(_) => {
-        tally.insertions += 1
-        balls += 1
-      }
-      :remove => {
-        tally.removals += 1
-        balls -= 1
-      }
+      :set(_) => if entry.number <= balls { tally.amendments += 1 }
+      :insert(_) => tally.insertions += 1
+      :remove => tally.removals += 1
     }
+
+    balls = entry.count_after(balls)
   }
 
   tally
@@ -348,8 +356,7 @@ fn Innings.apply_after(edit self, skipped: Size, entry: Entry) {
   }
 
   index = entry.number - skipped - 1
-  places = if entry.change is :remove { @recent.size } else { @recent.size + 1 }
-  if not (0 <= index < places) { fail Damage.out_of_order(entry.number) }
+  if index < 0 or not entry.fits(skipped + @recent.size) { fail Damage.out_of_order(entry.number) }
 
   @log_size += 1
   match entry.change {

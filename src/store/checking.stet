@@ -97,7 +97,8 @@ fn find_wrong_checkpoint(
 
     stored = checkpoint_file.read(file, over) else continue
     checkpoint = stored.checkpoint
-    is_stale = lowest.get(checkpoint.log_size) is some(number) and number <= checkpoint.totals.balls
+    is_stale =
+      lowest.get(checkpoint.log_size) is some(number) and checkpoint.is_made_stale_by(number)
     prove is_stale == innings.is_stale_in(checkpoint, entries)
     prove if not is_stale and checkpoint.replay_from <= checkpoint.log_size <= entries.size {
       innings.was_made_from(checkpoint, entries) == checkpoint.is_among(replayed)

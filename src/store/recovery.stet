@@ -128,7 +128,12 @@ fn recover(folder: Path, log: io.File, end: log_file.End, corrected: Int? = none
 
     stored = checkpoint_file.read(file, over) else continue
     checkpoint = stored.checkpoint
-    if first_corrected is some(number) and number <= checkpoint.totals.balls { continue }
+
+    // A number below 1 comes before every ball, so it's left to a replay of the whole log.
+    if first_corrected is some(number) and (number < 1 or checkpoint.is_made_stale_by(number)) {
+      continue
+    }
+
     if not checkpoint_file.is_from_log(stored, log, end) { continue }
 
     entries = log_file.read(log, checkpoint.replay_from, end)
