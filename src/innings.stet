@@ -217,10 +217,9 @@ pub fn Checkpoint.totals_unless_stale(self, since: [Entry]) -> Totals? {
   if since.any(entry => @is_made_stale_by(entry.number)) { none } else { @totals }
 }
 
-// Whether it says the same as its over's checkpoint in a list of every over's, whenever it was
-// made.
-pub fn Checkpoint.is_among(self, checkpoints: [Checkpoint]) -> Bool {
-  other = checkpoints.get(@totals.overs() - 1) else return false
+// Whether it says the same as the one that a full replay made for its over, whenever it was made.
+pub fn Checkpoint.matches_replay(self, replayed: [Checkpoint]) -> Bool {
+  other = replayed.get(@totals.overs() - 1) else return false
   @totals == other.totals and @replay_from == other.replay_from
 }
 

@@ -687,9 +687,9 @@ test "check gives only the worst news" {
 }
 
 // Runs the command on a folder that has just these bytes.
-fn run_on(log_bytes: [u8], checkpoint_bytes: [u8], command: Str) -> CommandResult {
-  write_file(log, log_bytes)
-  write_file(checkpoints, checkpoint_bytes)
+fn run_on(log_contents: [u8], checkpoint_contents: [u8], command: Str) -> CommandResult {
+  write_file(log, log_contents)
+  write_file(checkpoints, checkpoint_contents)
   run_command("game {command}")
 }
 

@@ -51,7 +51,7 @@ pub proof fn replay_tells_if_right(checkpoint: Checkpoint, replayed: [Checkpoint
   require checkpoint.totals.overs() >= 1
   require are_checkpoints_after(0, replayed, log) and replayed.size <= Size.max_items()
 
-  claim was_made_from(checkpoint, log) == checkpoint.is_among(replayed)
+  claim was_made_from(checkpoint, log) == checkpoint.matches_replay(replayed)
 
   fresh_checkpoint_is_like_new(checkpoint, log)
   if was_made_from(checkpoint, log) {

@@ -36,7 +36,7 @@ pub fn check(folder: Path) -> Report {
     if succeeds
         and folder_holds(folder, files)
         and not has_no_checkpoints()
-        and checkpoint_file.is_last_intact(files.checkpoint_bytes, index, last) {
+        and checkpoint_file.is_last_intact(files.checkpoint_contents, index, last) {
       last.checkpoint.log_size <= files.log.size
     }
   }
@@ -101,12 +101,12 @@ fn find_wrong_checkpoint(
       lowest.get(checkpoint.log_size) is some(number) and checkpoint.is_made_stale_by(number)
     prove is_stale == innings.is_stale_in(checkpoint, entries)
     prove if not is_stale and checkpoint.replay_from <= checkpoint.log_size <= entries.size {
-      innings.was_made_from(checkpoint, entries) == checkpoint.is_among(replayed)
+      innings.was_made_from(checkpoint, entries) == checkpoint.matches_replay(replayed)
     } by {
       innings.replay_tells_if_right(checkpoint, replayed, entries)
     }
 
-    if is_stale or checkpoint.is_among(replayed) { continue }
+    if is_stale or checkpoint.matches_replay(replayed) { continue }
     if checkpoint_file.is_from_log(stored, log, end) { return over }
   }
 

@@ -4,33 +4,33 @@ part of store
 
 // For claims: the bytes of the two files, and the entries that the log's bytes stand for. A missing
 // file of checkpoints is like an empty one.
-data Files { log_bytes: List<u8>, checkpoint_bytes: List<u8>, log: List<Entry> }
+data Files { log_contents: List<u8>, checkpoint_contents: List<u8>, log: List<Entry> }
 
-spec fn Files.checkpoint_count(self) -> Int { @checkpoint_bytes.size / records.checkpoint_bytes }
+spec fn Files.checkpoint_count(self) -> Int { @checkpoint_contents.size / records.checkpoint_bytes }
 
 // Whether every read so far has found these files. The log may end in a half-written entry, and any
 // checkpoint may be torn, stale, from another log or forged.
 spec fn has_found(folder: Path, files: Files) -> Bool {
-  io.holds(log_path(folder).display(), files.log_bytes)
-    and io.holds(checkpoints_path(folder).display(), files.checkpoint_bytes)
-    and log_file.is_file_of(files.log_bytes, files.log)
+  io.holds(log_path(folder).display(), files.log_contents)
+    and io.holds(checkpoints_path(folder).display(), files.checkpoint_contents)
+    and log_file.is_file_of(files.log_contents, files.log)
     and is_in_order(files.log)
 }
 
 // The same, with no forged checkpoint that would be trusted.
 spec fn folder_holds(folder: Path, files: Files) -> Bool {
   has_found(folder, files)
-    and checkpoint_file.is_honest(files.checkpoint_bytes, files.log_bytes, files.log)
+    and checkpoint_file.is_honest(files.checkpoint_contents, files.log_contents, files.log)
 }
 
 spec fn holds_up_to(folder: Path, files: Files, end: log_file.End) -> Bool {
-  folder_holds(folder, files) and log_file.is_end_of(end, files.log_bytes, files.log)
+  folder_holds(folder, files) and log_file.is_end_of(end, files.log_contents, files.log)
 }
 
 // Whether the file has this checkpoint for this over, and it's from this log and isn't stale.
 spec fn is_usable(stored: StoredCheckpoint, over: Int, files: Files) -> Bool {
-  checkpoint_file.has_checkpoint(files.checkpoint_bytes, over, stored)
-    and checkpoint_file.matches_log(stored, files.log_bytes, files.log.size)
+  checkpoint_file.has_checkpoint(files.checkpoint_contents, over, stored)
+    and checkpoint_file.matches_log(stored, files.log_contents, files.log.size)
     and not innings.is_stale_in(stored.checkpoint, files.log)
 }
 
@@ -43,7 +43,7 @@ spec fn starts_from_usable(recovered: Innings, files: Files) -> Bool {
 
 // If so, it starts where an over ends as the balls now stand.
 proof fn starts_after_an_over(recovered: Innings, files: Files) {
-  require checkpoint_file.is_honest(files.checkpoint_bytes, files.log_bytes, files.log)
+  require checkpoint_file.is_honest(files.checkpoint_contents, files.log_contents, files.log)
   require starts_from_usable(recovered, files)
 
   claim innings.is_score_after_over(recovered.base, recovered.base.overs(), files.log)
@@ -69,7 +69,7 @@ spec fn shows_loss(files: Files, lost: LostEnd) -> Bool {
   lost.entries == files.log.size
     and lost.entries < lost.checkpointed
     and any index: Size, last: StoredCheckpoint {
-      checkpoint_file.is_last_intact(files.checkpoint_bytes, index, last)
+      checkpoint_file.is_last_intact(files.checkpoint_contents, index, last)
         and last.checkpoint.log_size == lost.checkpointed
     }
 }
@@ -83,7 +83,7 @@ spec fn is_loss_in(found: LostEnd?, files: Files) -> Bool {
     shows_loss(files, lost)
   } else {
     has_no_checkpoints() or every index: Size, last: StoredCheckpoint {
-      if checkpoint_file.is_last_intact(files.checkpoint_bytes, index, last) {
+      if checkpoint_file.is_last_intact(files.checkpoint_contents, index, last) {
         last.checkpoint.log_size <= files.log.size
       }
     }
@@ -92,15 +92,17 @@ spec fn is_loss_in(found: LostEnd?, files: Files) -> Bool {
 
 // Whether it warns just if the log's file has anything after the entries that are counted.
 spec fn warns_of_torn_entry(warnings: Warnings, files: Files) -> Bool {
-  warnings.is_torn == (files.log_bytes.size > files.log.size * records.entry_bytes)
+  warnings.is_torn == (files.log_contents.size > files.log.size * records.entry_bytes)
 }
 
-// Whether it warns of a torn entry and of a lost end. A lost end can be missed if the checkpoints
-// couldn't be read, but then there's that warning.
-spec fn warns_of_loss(warnings: Warnings, files: Files) -> Bool {
-  warns_of_torn_entry(warnings, files)
-    and (is_loss_in(warnings.lost_end, files)
-      or (warnings.lost_end is none and warnings.unreadable is not none))
+// A lost end can be missed if the checkpoints couldn't be read, but then there's that warning.
+spec fn warns_of_lost_end(warnings: Warnings, files: Files) -> Bool {
+  is_loss_in(warnings.lost_end, files)
+    or (warnings.lost_end is none and warnings.unreadable is not none)
+}
+
+spec fn has_due_warnings(warnings: Warnings, files: Files) -> Bool {
+  warns_of_torn_entry(warnings, files) and warns_of_lost_end(warnings, files)
 }
 
 spec fn has_failed_to_read_log() -> Bool {

@@ -13,7 +13,8 @@ pub fn look_up_over(folder: Path, number: Int) -> FoundOver {
   claim every files: Files {
     if folder_holds(folder, files) {
       if succeeds {
-        innings.is_over_in(result.over, number, files.log) and warns_of_loss(result.warnings, files)
+        innings.is_over_in(result.over, number, files.log)
+          and has_due_warnings(result.warnings, files)
       } else {
         fails io.Error or open_to_read failed _ or not innings.is_finished_over(number, files.log)
       }

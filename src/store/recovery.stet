@@ -11,7 +11,7 @@ pub fn score(folder: Path) -> Score {
   claim every files: Files {
     if folder_holds(folder, files) {
       if succeeds {
-        is_score_of(result.totals, balls_in(files.log)) and warns_of_loss(result.warnings, files)
+        is_score_of(result.totals, balls_in(files.log)) and has_due_warnings(result.warnings, files)
       } else {
         fails io.Error or open_to_read failed _
       }
@@ -33,7 +33,7 @@ fn recover_with_warnings(
   proved require log.name == log_path(folder).display()
 
   claim every files: Files {
-    if succeeds and holds_up_to(folder, files, end) { warns_of_loss(result.1, files) }
+    if succeeds and holds_up_to(folder, files, end) { has_due_warnings(result.1, files) }
   }
 
   claim every files: Files {
@@ -78,7 +78,7 @@ fn find_lost_end(folder: Path, end: log_file.End) -> LostEnd? {
   claim every files: Files {
     if succeeds
         and holds_up_to(folder, files, end)
-        and checkpoint_file.is_made_from(files.checkpoint_bytes, files.log) {
+        and checkpoint_file.is_made_from(files.checkpoint_contents, files.log) {
       result is none
     }
   }
@@ -139,8 +139,8 @@ fn recover(folder: Path, log: io.File, end: log_file.End, corrected: Int? = none
     entries = log_file.read(log, checkpoint.replay_from, end)
     prove every files: Files {
       if holds_up_to(folder, files, end) {
-        checkpoint_file.has_checkpoint(files.checkpoint_bytes, over, stored)
-          and checkpoint_file.matches_log(stored, files.log_bytes, files.log.size)
+        checkpoint_file.has_checkpoint(files.checkpoint_contents, over, stored)
+          and checkpoint_file.matches_log(stored, files.log_contents, files.log.size)
           and (innings.is_stale_in(checkpoint, files.log)
             or innings.was_made_from(checkpoint, files.log))
           and entries == files.log[checkpoint.replay_from..]

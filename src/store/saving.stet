@@ -80,7 +80,7 @@ pub fn record(folder: Path, request: Request) -> Saved {
   claim every files: Files {
     if folder_holds(folder, files) {
       if succeeds {
-        warns_of_loss(result.warnings, files) and any log_file.append(_, _, entry) returned _ {
+        has_due_warnings(result.warnings, files) and any log_file.append(_, _, entry) returned _ {
           is_next_entry_for(entry, request, files.log)
             and result.number == entry.number
             and result.correction == innings.correction_to(balls_in(files.log), entry)
@@ -96,7 +96,7 @@ pub fn record(folder: Path, request: Request) -> Saved {
   claim before log_file.append(log, end, entry) {
     log.file.name == log_path(folder).display() and log.added.is_empty() and every files: Files {
       if folder_holds(folder, files) {
-        log_file.is_end_of(end, files.log_bytes, files.log)
+        log_file.is_end_of(end, files.log_contents, files.log)
           and is_next_entry_for(entry, request, files.log)
           and is_in_order(files.log + [entry])
       }
