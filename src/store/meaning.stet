@@ -168,6 +168,53 @@ spec fn is_next_entry_for(entry: Entry, request: Request, log: [Entry]) -> Bool 
     and if request is :bowl(_) { entry.number == balls_in(log).size + 1 }
 }
 
+// Whether the entry for this request would go at the end of the folder's log, and keep it in order.
+spec fn goes_at_end(
+  folder: Path,
+  log: io.Appender,
+  end: log_file.End,
+  entry: Entry,
+  request: Request,
+) -> Bool {
+  log.file.name == log_path(folder).display() and log.added.is_empty() and every files: Files {
+    if folder_holds(folder, files) {
+      log_file.is_end_of(end, files.log_contents, files.log)
+        and is_next_entry_for(entry, request, files.log)
+        and is_in_order(files.log + [entry])
+    }
+  }
+}
+
+// Whether the request's entry was added to these files, and `saved` has the totals of a full
+// replay.
+spec fn tells_what_was_saved(saved: Saved, request: Request, files: Files) -> Bool {
+  has_due_warnings(saved.warnings, files) and any log_file.append(_, _, entry) returned _ {
+    is_next_entry_for(entry, request, files.log)
+      and saved.number == entry.number
+      and saved.correction == innings.correction_to(balls_in(files.log), entry)
+      and is_score_of(saved.totals, balls_in(files.log + [entry]))
+  }
+}
+
+spec fn shows_no_loss(folder: Path) -> Bool {
+  every files: Files {
+    if folder_holds(folder, files) { is_loss_in(none, files) }
+  }
+}
+
+// Whether the update is done just if the checkpoints were written. They're left alone if they
+// couldn't be read, and otherwise the write is tried, unless it's put off for a lost end.
+spec fn tells_of_update(update: CheckpointUpdate, warnings: Warnings) -> Bool {
+  (update is :done) == (checkpoint_file.write returned _)
+    and if warnings.unreadable is not none {
+      checkpoint_file.write never called and update is :failed(_)
+    } else if warnings.lost_end is not none {
+      update is :postponed(_)
+    } else {
+      checkpoint_file.write called and update is not :postponed(_)
+    }
+}
+
 // Whether the last of the first `kept` checkpoints is still usable once the entry is added.
 spec fn can_keep(kept: Int, files: Files, entry: Entry) -> Bool {
   kept == 0 or any stored: StoredCheckpoint {

@@ -9,6 +9,8 @@ fn update_checkpoints(
   end: log_file.End,
   warnings: Warnings,
 ) -> CheckpointUpdate {
+  claim never uses files except [checkpoint_file.write]
+
   // Checkpoints that couldn't be read may show a loss, so they're left as they are.
   if warnings.unreadable is some(e) { return :failed(e) }
 
