@@ -1,5 +1,6 @@
 import system { FakeDisk }
 import ./scoring { Ball }
+import ./tampering { flip_bit }
 
 with Fs, Disk, FileInfo, FileControl = FakeDisk.new()
 
@@ -16,12 +17,6 @@ fn add(numbers: [Size]) {
 fn numbers_from(position: Size) -> List<Size> {
   file = io.open("log")
   read(file, position, find_end(file)).map(found => found.number)
-}
-
-fn flip_byte(at: Int) {
-  var bytes = io.read("log")
-  bytes[at] ^= 0x10
-  io.save("log", bytes)
 }
 
 test "entries can be read from any position" {
@@ -41,7 +36,7 @@ test "an entry that's cut short is left out, and then written over" {
 
 test "a last entry with a wrong byte is left out, and then written over" {
   add([1, 2])
-  flip_byte(each(16..32))
+  flip_bit("log", each(16..32))
   expect numbers_from(0) == [1]
   add([9])
   expect numbers_from(0) == [1, 9]
@@ -50,13 +45,13 @@ test "a last entry with a wrong byte is left out, and then written over" {
 test "a wrong byte in any other entry is damage" {
   add([1, 2, 3])
   at = each(0..32)
-  flip_byte(at)
+  flip_bit("log", at)
   expect numbers_from(0) fails Damage.bad_entry(position) and position == at / 16
 }
 
 test "a good last entry isn't taken for torn because the checksum before it is damaged" {
   add([1, 2])
-  flip_byte(each(12..16))
+  flip_bit("log", each(12..16))
   expect find_end(io.open("log")) fails Damage.bad_entry(0)
 }
 

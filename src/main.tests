@@ -8,7 +8,10 @@ import server/scenarios {
 }
 import system
 import tasks
-import ./records
+import ./records { checkpoint_bytes, entry_bytes }
+import ./tampering {
+  EntryField, offset_of, with_bit_flipped, with_forged_checkpoint, with_forged_entry,
+}
 
 with scenarios
 
@@ -305,11 +308,14 @@ test "check says where reopening starts" {
   })
 }
 
+// Gives this over's checkpoint the wrong runs, and good checksums.
+fn forge_runs(over: Int, runs: Int) {
+  write_file(checkpoints, with_forged_checkpoint(contents(checkpoints), over, :runs, runs))
+}
+
 test "check finds a checkpoint that has good checksums and the wrong totals" {
   with_singles(6, () => {
-    var body = copy contents(checkpoints)[..52]
-    body[16] += 1
-    write_file(checkpoints, records.seal(body, 0))
+    forge_runs(over: 1, runs: 7)
     expect run_command("game check")
       == failure(4, "the checkpoint after over 1 doesn't agree with the log")
   })
@@ -317,15 +323,13 @@ test "check finds a checkpoint that has good checksums and the wrong totals" {
 
 test "check finds a wrong checkpoint before the last, unless it's stale" {
   with_singles(20, () => {
-    var body = copy contents(checkpoints)[..52]
-    body[16] = 99
-    forged = records.seal(body, 0)
-    write_file(checkpoints, concat([forged, contents(checkpoints)[56..]]))
+    forge_runs(over: 1, runs: 99)
+    forged = copy contents(checkpoints)[..checkpoint_bytes]
     expect run_command("game check")
       == failure(4, "the checkpoint after over 1 doesn't agree with the log")
 
     _ = scorer("amend 6 29")
-    write_file(checkpoints, concat([forged, contents(checkpoints)[56..]]))
+    write_file(checkpoints, concat([forged, contents(checkpoints)[checkpoint_bytes..]]))
     expect scorer("check") == """
       ok: 48/0 in 3.2 overs (20 balls), with 1 amendment
       reopening replays 2 balls from the checkpoint after over 3
@@ -341,9 +345,8 @@ fn stopped_at_third_single(command: Str, message: Str) -> CommandResult {
 
 test "a damaged log is reported by each command that needs that part, and left as it is" {
   with_singles(9, () => {
-    var damaged = contents(log)
-    damaged[2 * 16 + 8] = 6
-    write_file(log, damaged)
+    damage_entry(3)
+    damaged = contents(log)
     for command in ["check", "balls", "history", "amend 1 4", "insert 6 4", "remove 6"] {
       expect run_command("game {command}")
         == stopped_at_third_single(command, "the log is damaged at entry 3")
@@ -354,10 +357,8 @@ test "a damaged log is reported by each command that needs that part, and left a
   })
 }
 
-fn flip_bit(at: Int) {
-  var bytes = contents(log)
-  bytes[at] ^= 1
-  write_file(log, bytes)
+fn damage_entry(entry: Int, field: EntryField = :runs) {
+  write_file(log, with_bit_flipped(contents(log), offset_of(entry, field)))
 }
 
 test "balls and history show what came before a damaged entry" {
@@ -365,7 +366,7 @@ test "balls and history show what came before a damaged entry" {
     _ = scorer("amend 7 3 --out")
     balls = scorer("balls")
     for command in ["ball 4", "amend 1 5"] { _ = scorer(command) }
-    flip_bit(12 * 16 + 8)
+    damage_entry(13)
     damaged = failure(4, "the log is damaged at entry 13")
     expect run_command("game balls") == CommandResult { ..damaged, stdout: balls }
     expect run_command("game history")
@@ -375,14 +376,15 @@ test "balls and history show what came before a damaged entry" {
 
 test "check names the first damaged entry, even if the log's end can't be found" {
   with_singles(14, () => {
-    for at in [2 * 16 + 8, 12 * 16 + 12] { flip_bit(at) }
+    damage_entry(3)
+    damage_entry(13, :checksum)
     expect run_command("game check") == failure(4, "the log is damaged at entry 3")
   })
 }
 
 test "damage is worse news than a listing that's lost" {
   with_singles(9, () => {
-    flip_bit(2 * 16 + 8)
+    damage_entry(3)
     process = start_command("game balls")
     process.close_output()
     expect process.wait_for_exit(1m) == 4
@@ -392,7 +394,7 @@ test "damage is worse news than a listing that's lost" {
 
 test "a correction to a number below 1 reads the whole log, and so meets any damage" {
   with_singles(9, () => {
-    flip_bit(2 * 16 + 8)
+    damage_entry(3)
     for command in ["amend 0 4", "insert 0 4", "remove -1"] {
       expect run_command("game {command}") == failure(4, "the log is damaged at entry 3")
     }
@@ -403,18 +405,20 @@ type Flaw = bad_body | bad_checksum | no_such_kind | no_such_ball
 
 // Gives the log's bytes with each flaw in the entry at its position, and no other.
 fn with_flaws(good: [u8], flaws: Map<Int, Flaw>) -> List<u8> {
-  var bytes = List<u8>(), previous = u32(0)
-  for position in 0..good.size / 16 {
-    flaw = flaws.get(position)
-    var body = copy good[position * 16..][..12]
-    if flaw is some(:no_such_kind) { body[10] = '?' }
-    if flaw is some(:no_such_ball) { body[0] = u8(50 + position) }
+  var bytes = copy good
+  for position, flaw in flaws {
+    entry = position + 1
+    if flaw is :no_such_kind { bytes = with_forged_entry(bytes, entry, :kind, '?') }
+    if flaw is :no_such_ball {
+      bytes = with_forged_entry(bytes, entry, :number, u8(50 + position))
+    }
+  }
 
-    var record = records.seal(body, previous)
-    previous = records.checksum_of(record)
-    if flaw is some(:bad_body) { record[8] ^= 1 }
-    if flaw is some(:bad_checksum) { record[12] ^= 1 }
-    bytes.append(record)
+  // These come last, since a forgery puts the checksums right.
+  for position, flaw in flaws {
+    entry = position + 1
+    if flaw is :bad_body { bytes = with_bit_flipped(bytes, offset_of(entry, :runs)) }
+    if flaw is :bad_checksum { bytes = with_bit_flipped(bytes, offset_of(entry, :checksum)) }
   }
 
   bytes
@@ -444,7 +448,9 @@ test "whatever the damage, the first is named, and balls and history show all th
 
       // The last of these is past the end, which leaves just one flaw.
       for later in first + 1..=commands.size {
-        damaged = with_flaws(good, Map.of_pairs([(first, flaw), (later, later_flaw)]))
+        var flaws = Map.of_pairs([(first, flaw)])
+        if later < commands.size { flaws[later] = later_flaw }
+        damaged = with_flaws(good, flaws)
         for command, stdout in shown[first] {
           expect run_on(damaged, [], command)
             == CommandResult { ..failure(4, "the log {message}"), stdout }
@@ -457,7 +463,7 @@ test "whatever the damage, the first is named, and balls and history show all th
 test "an over isn't shown past damage that could be a correction to it" {
   with_singles(18, () => {
     var damaged = contents(log)
-    damaged[7 * 16] = 1
+    damaged[offset_of(8, :number)] = 1  // Ball 8 now looks like an amendment of ball 1.
     write_file(log, damaged)
     expect run_command("game over 1") == failure(4, "the log is damaged at entry 8")
     expect scorer("over 3") == "over 3 (balls 13 to 18): 6 runs and 0 wickets, score 18/0\n"
@@ -465,16 +471,13 @@ test "an over isn't shown past damage that could be a correction to it" {
 }
 
 test "an entry that has a good checksum but makes no sense is damage, even if it's the last" {
-  (at, byte, message) = each(
-    (0, u8(0), "the log skips to ball 0"),
-    (0, u8(4), "the log skips to ball 4"),
-    (10, u8('?'), "the log is damaged at entry 3"),
+  (field, byte, message) = each<(EntryField, u8, Str)>(
+    (:number, 0, "the log skips to ball 0"),
+    (:number, 4, "the log skips to ball 4"),
+    (:kind, '?', "the log is damaged at entry 3"),
   )
   with_singles(3, () => {
-    good = contents(log)
-    var body = copy good[32..44]
-    body[at] = byte
-    damaged = concat([good[..32], records.seal(body, records.checksum_of(good[..32]))])
+    damaged = with_forged_entry(contents(log), 3, field, byte)
     write_file(log, damaged)
     for command in [
       "score", "balls", "history", "check", "ball 4", "amend 1 4", "insert 1 4", "remove 1",
@@ -492,7 +495,7 @@ fn lost_end(entries: Int, checkpointed: Int) -> Text {
   "scorer: the log has lost its end: it has {has}, but a checkpoint was made from {checkpointed}\n"
 }
 
-fn cut_log(size: Int) { write_file(log, contents(log)[..size]) }
+fn cut_log_to(entries: Int) { write_file(log, contents(log)[..entries * entry_bytes]) }
 
 // The over that the ticket's cases begin with.
 fn with_one_over(scene: fn()) {
@@ -504,7 +507,7 @@ fn with_one_over(scene: fn()) {
 
 test "a log that's cut short is reported, until a ball replaces its checkpoints" {
   with_one_over(() => {
-    cut_log(4 * 16)
+    cut_log_to(4)
     stderr = lost_end(4, 6)
     expect run_command("game check") == CommandResult { exit_code: 4, stderr }
     expect run_command("game score")
@@ -591,7 +594,7 @@ test "an innings from before there were insertions opens as it is, and can be co
 
 test "a removal reports a log that's cut short" {
   with_one_over(() => {
-    cut_log(4 * 16)
+    cut_log_to(4)
     stdout = "removed ball 4 (64 runs, out): 135/1 in 0.3 overs (3 balls)\n"
     expect run_command("game remove 4") == CommandResult { stdout, stderr: lost_end(4, 6) }
   })
@@ -599,7 +602,7 @@ test "a removal reports a log that's cut short" {
 
 test "an over comes with the report of a lost end, and one that was lost is refused" {
   with_singles(12, () => {
-    cut_log(8 * 16)
+    cut_log_to(8)
     stdout = "over 1 (balls 1 to 6): 6 runs and 0 wickets, score 6/0\n"
     expect run_command("game over 1") == CommandResult { stdout, stderr: lost_end(8, 12) }
     expect run_command("game over 2") == failure(1, "there's no finished over 2")
@@ -612,7 +615,7 @@ test "an amendment that's damaged at the end of the log doesn't go without a wor
   with_singles(8, () => {
     checked = scorer("check")
     _ = scorer("amend 7 6")
-    flip_bit(8 * 16 + 8)
+    damage_entry(9)
     expect run_command("game check") == CommandResult { stdout: checked, stderr: torn }
     expect run_command("game ball 4")
       == CommandResult { stdout: "saved ball 9: 12/0 in 1.3 overs (9 balls)\n", stderr: torn }
@@ -624,9 +627,8 @@ test "however the last entry is bad, each command that succeeds adds just the wa
   with_singles(8, () => {
     good = contents(log)
     _ = scorer("amend 7 6")
-    (saved, at) = (contents(checkpoints), good.size + each(0..16))
-    var bad = contents(log)
-    bad[at] ^= 1
+    (saved, at) = (contents(checkpoints), good.size + each(0..entry_bytes))
+    var bad = with_bit_flipped(contents(log), at)
     if each(false, true) { bad.truncate(at + 1) }
 
     for command in [
@@ -642,8 +644,8 @@ test "however the last entry is bad, each command that succeeds adds just the wa
 
 test "a bad last entry is a lost end just if a checkpoint was made from it" {
   with_one_over(() => {
-    var bytes = contents(log)
-    write_file(log, concat([bytes, [7, 0, 0, 0, 0, 0, 0, 0, 4]]))
+    whole = contents(log)
+    write_file(log, concat([whole, [7, 0, 0, 0, 0, 0, 0, 0, 4]]))
     stdout = """
       ok: 374/3 in 1.0 overs (6 balls), with 0 amendments
       reopening replays 0 balls from the checkpoint after over 1
@@ -652,15 +654,15 @@ test "a bad last entry is a lost end just if a checkpoint was made from it" {
 
     expect run_command("game check") == CommandResult { stdout, stderr: torn }
 
-    bytes[5 * 16 + 8] = 108
-    write_file(log, bytes)
+    write_file(log, whole)
+    damage_entry(6)
     expect run_command("game check") == CommandResult { exit_code: 4, stderr: lost_end(5, 6) }
   })
 }
 
 test "check gives only the worst news" {
   with_sixteen_balls(() => {
-    write_file(log, concat([contents(log), contents(log).last_items(16)]))
+    write_file(log, concat([contents(log), contents(log).last_items(entry_bytes)]))
     stdout = """
       ok: 44/3 in 1.5 overs (16 balls), with 0 amendments
       reopening replays 7 balls from the checkpoint after over 1
@@ -669,17 +671,15 @@ test "check gives only the worst news" {
 
     expect run_command("game check") == CommandResult { stdout, stderr: torn }
 
-    var body = copy contents(checkpoints)[..52]
-    body[16] = 94
-    write_file(checkpoints, records.seal(body, 0))
+    forge_runs(over: 1, runs: 94)
     expect run_command("game check")
       == failure(4, "the checkpoint after over 1 doesn't agree with the log")
 
-    flip_bit(2 * 16 + 8)
+    damage_entry(3)
     expect run_command("game check") == failure(4, "the log is damaged at entry 3")
 
     for entries in [8, 1] {
-      cut_log(entries * 16)
+      cut_log_to(entries)
       expect run_command("game check")
         == CommandResult { exit_code: 4, stderr: lost_end(entries, 9) }
     }
@@ -707,14 +707,14 @@ test "whatever the log has lost, it's reported just when the last intact checkpo
     (whole, both) = (contents(log), contents(checkpoints))
     (left, checkpointed) = each<(List<u8>, Int)>(
       (both, second),
-      (concat([both[56..]]), second),
-      (concat([both[..111]]), first),
-      (concat([both[..56], List.filled(56, u8(0))]), first),
+      (concat([both[checkpoint_bytes..]]), second),
+      (concat([both[..2 * checkpoint_bytes - 1]]), first),
+      (concat([both[..checkpoint_bytes], List.filled(checkpoint_bytes, u8(0))]), first),
     )
 
     for entries in [1, 5, 6, 11, 12, 14, 15] {
-      for bad_bytes in [0, 9, 16] {
-        cut = concat([whole[..entries * 16], List.filled(bad_bytes, u8(0))])
+      for bad_bytes in [0, 9, entry_bytes] {
+        cut = concat([whole[..entries * entry_bytes], List.filled(bad_bytes, u8(0))])
         lost = if entries < checkpointed { lost_end(entries, checkpointed) } else { "" }
         stderr = if bad_bytes > 0 { lost + torn } else { lost }
         checked = run_on(cut, left, "check")
@@ -835,7 +835,7 @@ test "whichever file call fails, the checkpoints stop only check, and no loss pa
     ("check", ""),
   )
   with_singles(12, () => {
-    (cut, both) = (copy contents(log)[..8 * 16], contents(checkpoints))
+    (cut, both) = (copy contents(log)[..8 * entry_bytes], contents(checkpoints))
     var calls = 0
     loop {
       remove_file(mark)
@@ -863,7 +863,7 @@ test "whichever file call fails, the checkpoints stop only check, and no loss pa
 
 test "a failed read of the checkpoints during a ball doesn't hide a lost end" {
   with_singles(18, () => {
-    cut_log(8 * 16)
+    cut_log_to(8)
     outcome =
       simulate(replay: "error(Disk.read_at, 4, failed(other))", () => run_command("game ball 1"))
     expect outcome.exit_code == 0 and outcome.stdout == "saved ball 9: 9/0 in 1.3 overs (9 balls)\n"
@@ -875,7 +875,7 @@ test "a failed read of the checkpoints during a ball doesn't hide a lost end" {
 test "whatever befalls a ball or a correction, a lost end is reported by it or by the next check" {
   command = each("ball 4", "amend 1 4", "insert 7 4", "remove 7")
   with_singles(12, () => {
-    cut_log(8 * 16)
+    cut_log_to(8)
     outcome = simulate(() => run_command("game {command}"))
     power_loss()  // This settles whether an entry that was never acknowledged is there.
     if not outcome.stderr.contains(lost_end(8, 12)) {
@@ -901,9 +901,7 @@ test "a log that can't be read is a file error" {
 
 test "check reports a damaged log even if the checkpoints can't be read" {
   with_singles(7, () => {
-    var damaged = contents(log)
-    damaged[8] = 6
-    write_file(log, damaged)
+    damage_entry(1)
     main_host().edit_disk(disk => { disk.denied = [checkpoints] })
     expect run_command("game check") == failure(4, "the log is damaged at entry 1")
   })
@@ -921,7 +919,7 @@ test "a ball isn't acknowledged if the disk is full" {
 
 test "a ball is acknowledged if only its checkpoint can't be saved" {
   with_singles(5, () => {
-    main_host().edit_disk(disk => { disk.free_bytes = 16 })
+    main_host().edit_disk(disk => { disk.free_bytes = entry_bytes })
     outcome = run_command("game ball 4")
     expect outcome.exit_code == 0 and outcome.stdout == "saved ball 6: 9/0 in 1.0 overs (6 balls)\n"
     expect outcome.stderr.starts_with("scorer: the ball is saved, but the checkpoints couldn't be")
@@ -935,7 +933,7 @@ test "a ball is acknowledged if only its checkpoint can't be saved" {
 test "a removal is acknowledged as one if only its checkpoint can't be saved" {
   with_singles(7, () => {
     remove_file(checkpoints)
-    main_host().edit_disk(disk => { disk.free_bytes = 16 })
+    main_host().edit_disk(disk => { disk.free_bytes = entry_bytes })
     outcome = run_command("game remove 1")
     expect outcome.exit_code == 0 and outcome.stdout.starts_with("removed ball 1 (1 run): 6/0")
     expect outcome.stderr.starts_with("scorer: the removal is saved, but the checkpoints couldn't")
@@ -1105,7 +1103,7 @@ test "whatever fails during a run of commands, none that was acknowledged is los
     }
 
     stdout = "{expected}/0 in {legal_balls / 6}.{legal_balls % 6} overs ({balls} balls)\n"
-    is_torn = contents(log).size > (5 + took_effect.count(is_saved => is_saved)) * 16
+    is_torn = contents(log).size > (5 + took_effect.count(is_saved => is_saved)) * entry_bytes
     expect score == CommandResult { stdout, stderr: if is_torn { torn } else { "" } }
   })
 }
@@ -1152,7 +1150,7 @@ test "an over that's looked up during a change is as it was before, or as it is 
 
 test "two commands at once on a lost end are both saved, and the loss is reported" {
   with_singles(18, () => {
-    cut_log(11 * 16)
+    cut_log_to(11)
     (first, second) = simulate(
       only: [],
       () => tasks.all(() => run_command("game ball 4"), () => run_command("game amend 1 2")),

@@ -2,6 +2,7 @@ import file_details
 import system { FakeDisk }
 import tasks
 import ./records { checkpoint_bytes, entry_bytes }
+import ./tampering { CheckpointField, checkpoint_field, flip_bit, with_forged_checkpoint }
 
 with Fs, Disk, FileInfo, FileControl = FakeDisk.new()
 
@@ -30,12 +31,6 @@ fn record_and_crash(request: Request) {
   io.save(checkpoints_path(game), before)
 }
 
-fn flip_byte(path: Path, at: Int) {
-  var bytes = io.read(path)
-  bytes[at] ^= 0x10
-  io.save(path, bytes)
-}
-
 test "each over gets a checkpoint, and reopening replays only the balls since" {
   start(game)
   for count in 1..=20 {
@@ -45,7 +40,7 @@ test "each over gets a checkpoint, and reopening replays only the balls since" {
   }
 
   // The entries before the checkpoint aren't even read.
-  flip_byte(log_path(game), 16 * entry_bytes)
+  flip_bit(log_path(game), 16 * entry_bytes)
   expect score(game).totals.runs == 20
 }
 
@@ -99,7 +94,7 @@ test "after corrections near the start, reopening doesn't read the earlier overs
     _ = record(game, request)
   }
 
-  for position in 0..17 { flip_byte(log_path(game), position * entry_bytes) }
+  for position in 0..17 { flip_bit(log_path(game), position * entry_bytes) }
   expect score(game).totals.runs == 25 and reopen().replayed_balls().size == 2
 }
 
@@ -127,7 +122,7 @@ test "whatever the order of amendments, reopening finds its checkpoint in two re
 test "a damaged checkpoint is passed over, and then rebuilt" {
   start_with_singles(13)
   before = saved_checkpoints()
-  flip_byte(checkpoints_path(game), checkpoint_bytes + each(0, 8, 16, 24, 32, 40, 48, 55))
+  flip_bit(checkpoints_path(game), checkpoint_bytes + each(0, 8, 16, 24, 32, 40, 48, 55))
   expect reopen().base.overs() == 1 and score(game).totals.runs == 13
 
   _ = record(game, :bowl(single))
@@ -150,7 +145,7 @@ test "a checkpoint in another over's place is passed over, and then rebuilt" {
 test "looking up an over reads none of the earlier overs' balls" {
   start_with_singles(20)
   number = each(2, 3)
-  for position in 0..(number - 1) * 6 { flip_byte(log_path(game), position * entry_bytes) }
+  for position in 0..(number - 1) * 6 { flip_bit(log_path(game), position * entry_bytes) }
   expect look_up_over(game, number).over == model_overs(List.filled(20, single))[number - 1]
 }
 
@@ -737,17 +732,14 @@ test "the score matches a plain list of the balls, whatever is left on disk" (st
 }
 
 // Changes one of a checkpoint's totals or its place to replay from, and puts its checksum right.
-data Forgery { pick: u8, field: ForgedField, change: ForgedChange }
-type ForgedField = Int where 0 <= it < 5
+data Forgery { pick: u8, field: CheckpointField, change: ForgedChange }
 type ForgedChange = Int where -3 <= it <= 3 and it != 0
 
 fn forge(edit bytes: List<u8>, forgery: Forgery) {
   if bytes.size < checkpoint_bytes { return }
-  at = Int(forgery.pick) % (bytes.size / checkpoint_bytes) * checkpoint_bytes
-  field = at + 8 * forgery.field
-  value = u64((Int(bytes.load_le64(field)) + forgery.change).abs())
-  body = concat([bytes[at..field], value.le_bytes(), bytes[field + 8..at + 52]])
-  bytes = concat([bytes[..at], records.seal(body, 0), bytes[at + checkpoint_bytes..]])
+  over = Int(forgery.pick) % (bytes.size / checkpoint_bytes) + 1
+  value = (checkpoint_field(bytes, over, forgery.field) + forgery.change).abs()
+  bytes = with_forged_checkpoint(bytes, over, forgery.field, value)
 }
 
 // Whether `score` and `over` would trust this log's record in this over's place.
