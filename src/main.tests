@@ -2,12 +2,12 @@
 import codec
 import file_details
 import io
+import system
+import tasks
 import server/scenarios {
   CommandResult, check_all_or_nothing, check_concurrent, main_host, power_loss, read_file_bytes,
   remove_file, run_command, set_disk_fault, start_command, write_file,
 }
-import system
-import tasks
 import ./records { checkpoint_bytes, entry_bytes }
 import ./tampering {
   EntryField, offset_of, with_bit_flipped, with_forged_checkpoint, with_forged_entry,
@@ -30,14 +30,69 @@ fn failure(exit_code: Int, message: Str) -> CommandResult {
   CommandResult { exit_code, stderr: "scorer: {message}\n" }
 }
 
+// Runs the command on a folder that has just these bytes.
+fn run_on(log_contents: [u8], checkpoint_contents: [u8], command: Str) -> CommandResult {
+  write_file(log, log_contents)
+  write_file(checkpoints, checkpoint_contents)
+  run_command("game {command}")
+}
+
+fn contents(path: Str) -> List<u8> { read_file_bytes(path) else panic("the test made this file") }
+
+fn with_empty_disk(scene: fn()) { scenarios.run(main, autostart: false, scene) }
+
 // Runs the scene on an innings that has this many legal balls, of one run each.
 fn with_singles(count: Int, scene: fn()) {
-  scenarios.run(main, autostart: false, () => {
+  with_empty_disk(() => {
     expect scorer("start") == "started a new innings\n"
     for _ in 0..count { _ = scorer("ball 1") }
     scene()
   })
 }
+
+// Runs the scene at 374/3 after one over of six legal balls, whose runs and wickets vary so that a
+// score shows which of them it counts.
+fn with_varied_over(scene: fn()) {
+  with_singles(0, () => {
+    for ball in ["67 --out", "66", "2", "64 --out", "66 --out", "109"] { _ = scorer("ball {ball}") }
+    scene()
+  })
+}
+
+// Runs the scene at 44/3 in 1.5 overs, with wides or no-balls in both. Over 1 is balls 1 to 9 and
+// ends at 36/3, and the next legal ball is the 17th, which finishes over 2.
+fn with_extras(scene: fn()) {
+  with_singles(0, () => {
+    for ball in [
+      "15 --out", "4 --no-ball", "1 --wide", "0 --out", "1 --no-ball", "4", "6", "4", "1 --out",
+      "1 --no-ball", "2 --no-ball", "2", "0", "1", "0", "2",
+    ] {
+      _ = scorer("ball {ball}")
+    }
+
+    scene()
+  })
+}
+
+fn damage_entry(entry: Int, field: EntryField = :runs) {
+  write_file(log, with_bit_flipped(contents(log), offset_of(entry, field)))
+}
+
+fn cut_log_to(entries: Int) { write_file(log, contents(log)[..entries * entry_bytes]) }
+
+// Gives this over's checkpoint the wrong runs, and good checksums.
+fn forge_runs(over: Int, runs: Int) {
+  write_file(checkpoints, with_forged_checkpoint(contents(checkpoints), over, :runs, runs))
+}
+
+// The report of a lost end.
+fn lost_end(entries: Int, checkpointed: Int) -> Text {
+  has = if entries == 1 { "1 entry" } else { "{entries} entries" }
+  "scorer: the log has lost its end: it has {has}, but a checkpoint was made from {checkpointed}\n"
+}
+
+// The warning of a bad last entry.
+const torn = "scorer: the log's last entry was half-written or damaged, and isn't counted\n"
 
 test "each ball is acknowledged with its number and the score" {
   with_singles(0, () => {
@@ -186,22 +241,8 @@ test "only a ball that's there can be removed" {
   })
 }
 
-// The innings that the tickets' longer cases begin with.
-fn with_sixteen_balls(scene: fn()) {
-  with_singles(0, () => {
-    for ball in [
-      "15 --out", "4 --no-ball", "1 --wide", "0 --out", "1 --no-ball", "4", "6", "4", "1 --out",
-      "1 --no-ball", "2 --no-ball", "2", "0", "1", "0", "2",
-    ] {
-      _ = scorer("ball {ball}")
-    }
-
-    scene()
-  })
-}
-
 test "an over has its own wides and no-balls, and none after its sixth legal ball" {
-  with_sixteen_balls(() => {
+  with_extras(() => {
     expect scorer("over 1") == "over 1 (balls 1 to 9): 36 runs and 3 wickets, score 36/3\n"
     expect run_command("game over 2") == failure(1, "there's no finished over 2")
     expect scorer("ball 0 --out") == "saved ball 17: 44/4 in 2.0 overs (17 balls)\n"
@@ -246,7 +287,7 @@ test "an innings has to be started, and only once" {
 }
 
 test "an innings isn't started where it would overwrite someone's file" {
-  scenarios.run(main, autostart: false, () => {
+  with_empty_disk(() => {
     write_file(checkpoints, "drinks at 15 overs")
     expect run_command("game start")
       == failure(1, "that folder has something called checkpoints, and an innings needs the name")
@@ -293,8 +334,6 @@ test "a ball stays saved if its acknowledgment is lost" {
   })
 }
 
-fn contents(path: Str) -> List<u8> { read_file_bytes(path) else panic("the test made this file") }
-
 test "check says where reopening starts" {
   with_singles(14, () => {
     stale = contents(checkpoints)
@@ -306,11 +345,6 @@ test "check says where reopening starts" {
     remove_file(checkpoints)
     expect scorer("check") == "{score} 14 balls from the start\n"
   })
-}
-
-// Gives this over's checkpoint the wrong runs, and good checksums.
-fn forge_runs(over: Int, runs: Int) {
-  write_file(checkpoints, with_forged_checkpoint(contents(checkpoints), over, :runs, runs))
 }
 
 test "check finds a checkpoint that has good checksums and the wrong totals" {
@@ -355,10 +389,6 @@ test "a damaged log is reported by each command that needs that part, and left a
     expect contents(log) == damaged
     expect scorer("score") == "9/0 in 1.3 overs (9 balls)\n"
   })
-}
-
-fn damage_entry(entry: Int, field: EntryField = :runs) {
-  write_file(log, with_bit_flipped(contents(log), offset_of(entry, field)))
 }
 
 test "balls and history show what came before a damaged entry" {
@@ -490,23 +520,8 @@ test "an entry that has a good checksum but makes no sense is damage, even if it
   })
 }
 
-fn lost_end(entries: Int, checkpointed: Int) -> Text {
-  has = if entries == 1 { "1 entry" } else { "{entries} entries" }
-  "scorer: the log has lost its end: it has {has}, but a checkpoint was made from {checkpointed}\n"
-}
-
-fn cut_log_to(entries: Int) { write_file(log, contents(log)[..entries * entry_bytes]) }
-
-// The over that the ticket's cases begin with.
-fn with_one_over(scene: fn()) {
-  with_singles(0, () => {
-    for ball in ["67 --out", "66", "2", "64 --out", "66 --out", "109"] { _ = scorer("ball {ball}") }
-    scene()
-  })
-}
-
 test "a log that's cut short is reported, until a ball replaces its checkpoints" {
-  with_one_over(() => {
+  with_varied_over(() => {
     cut_log_to(4)
     stderr = lost_end(4, 6)
     expect run_command("game check") == CommandResult { exit_code: 4, stderr }
@@ -525,7 +540,7 @@ test "a log that's cut short is reported, until a ball replaces its checkpoints"
 }
 
 test "each command goes by the numbers as they now stand, and history by those at the time" {
-  with_one_over(() => {
+  with_varied_over(() => {
     expect scorer("insert 3 1 --wide") == "inserted ball 3: 375/3 in 1.0 overs (7 balls)\n"
     expect scorer("amend 4 3") == "amended ball 4: 376/3 in 1.0 overs (7 balls)\n"
     expect scorer("remove 1") == "removed ball 1 (67 runs, out): 309/2 in 0.5 overs (6 balls)\n"
@@ -593,7 +608,7 @@ test "an innings from before there were insertions opens as it is, and can be co
 }
 
 test "a removal reports a log that's cut short" {
-  with_one_over(() => {
+  with_varied_over(() => {
     cut_log_to(4)
     stdout = "removed ball 4 (64 runs, out): 135/1 in 0.3 overs (3 balls)\n"
     expect run_command("game remove 4") == CommandResult { stdout, stderr: lost_end(4, 6) }
@@ -608,8 +623,6 @@ test "an over comes with the report of a lost end, and one that was lost is refu
     expect run_command("game over 2") == failure(1, "there's no finished over 2")
   })
 }
-
-const torn = "scorer: the log's last entry was half-written or damaged, and isn't counted\n"
 
 test "an amendment that's damaged at the end of the log doesn't go without a word" {
   with_singles(8, () => {
@@ -643,7 +656,7 @@ test "however the last entry is bad, each command that succeeds adds just the wa
 }
 
 test "a bad last entry is a lost end just if a checkpoint was made from it" {
-  with_one_over(() => {
+  with_varied_over(() => {
     whole = contents(log)
     write_file(log, concat([whole, [7, 0, 0, 0, 0, 0, 0, 0, 4]]))
     stdout = """
@@ -661,7 +674,7 @@ test "a bad last entry is a lost end just if a checkpoint was made from it" {
 }
 
 test "check gives only the worst news" {
-  with_sixteen_balls(() => {
+  with_extras(() => {
     write_file(log, concat([contents(log), contents(log).last_items(entry_bytes)]))
     stdout = """
       ok: 44/3 in 1.5 overs (16 balls), with 0 amendments
@@ -684,13 +697,6 @@ test "check gives only the worst news" {
         == CommandResult { exit_code: 4, stderr: lost_end(entries, 9) }
     }
   })
-}
-
-// Runs the command on a folder that has just these bytes.
-fn run_on(log_contents: [u8], checkpoint_contents: [u8], command: Str) -> CommandResult {
-  write_file(log, log_contents)
-  write_file(checkpoints, checkpoint_contents)
-  run_command("game {command}")
 }
 
 test "whatever the log has lost, it's reported just when the last intact checkpoint shows it" {
@@ -751,7 +757,7 @@ fn expect_file_error(command: Str, path: Str) {
 }
 
 test "a folder in the checkpoints' place doesn't stop the match" {
-  with_one_over(() => {
+  with_varied_over(() => {
     remove_file(checkpoints)
     write_file("{checkpoints}/notes.txt", "mine\n")
     expect warned("amend 1 1 --wide") == "amended ball 1: 308/2 in 0.5 overs (6 balls)\n"
@@ -1030,9 +1036,7 @@ fn check_crashes(command: Str) {
 }
 
 test "starting an innings happens completely or not at all" {
-  scenarios.run(main, autostart: false, () => {
-    check_all_or_nothing("game start", reads: ["game score"])
-  })
+  with_empty_disk(() => { check_all_or_nothing("game start", reads: ["game score"]) })
 }
 
 test "a ball is saved completely or not at all" {
