@@ -1,5 +1,4 @@
 // These tests run the real main on a simulated machine, with the innings in the folder "game".
-import codec
 import file_details
 import io
 import system
@@ -15,34 +14,36 @@ import ./tampering {
 
 with scenarios
 
-const log = "game/balls.log"
-const checkpoints = "game/checkpoints"
-const mark = "game/balls.log.unsynced"
+pub const log = "game/balls.log"
+pub const checkpoints = "game/checkpoints"
+pub const mark = "game/balls.log.unsynced"
 
 // Runs a command that has to succeed, and returns what it printed.
-fn scorer(command: Str) -> Text {
+pub fn scorer(command: Str) -> Text {
   outcome = run_command("game {command}")
   expect outcome.exit_code == 0 and outcome.stderr == ""
   outcome.stdout
 }
 
-fn failure(exit_code: Int, message: Str) -> CommandResult {
+pub fn failure(exit_code: Int, message: Str) -> CommandResult {
   CommandResult { exit_code, stderr: "scorer: {message}\n" }
 }
 
 // Runs the command on a folder that has just these bytes.
-fn run_on(log_contents: [u8], checkpoint_contents: [u8], command: Str) -> CommandResult {
+pub fn run_on(log_contents: [u8], checkpoint_contents: [u8], command: Str) -> CommandResult {
   write_file(log, log_contents)
   write_file(checkpoints, checkpoint_contents)
   run_command("game {command}")
 }
 
-fn contents(path: Str) -> List<u8> { read_file_bytes(path) else panic("the test made this file") }
+pub fn contents(path: Str) -> List<u8> {
+  read_file_bytes(path) else panic("the test made this file")
+}
 
-fn with_empty_disk(scene: fn()) { scenarios.run(main, autostart: false, scene) }
+pub fn with_empty_disk(scene: fn()) { scenarios.run(main, autostart: false, scene) }
 
 // Runs the scene on an innings that has this many legal balls, of one run each.
-fn with_singles(count: Int, scene: fn()) {
+pub fn with_singles(count: Int, scene: fn()) {
   with_empty_disk(() => {
     expect scorer("start") == "started a new innings\n"
     for _ in 0..count { _ = scorer("ball 1") }
@@ -52,7 +53,7 @@ fn with_singles(count: Int, scene: fn()) {
 
 // Runs the scene at 374/3 after one over of six legal balls, whose runs and wickets vary so that a
 // score shows which of them it counts.
-fn with_varied_over(scene: fn()) {
+pub fn with_varied_over(scene: fn()) {
   with_singles(0, () => {
     for ball in ["67 --out", "66", "2", "64 --out", "66 --out", "109"] { _ = scorer("ball {ball}") }
     scene()
@@ -61,7 +62,7 @@ fn with_varied_over(scene: fn()) {
 
 // Runs the scene at 44/3 in 1.5 overs, with wides or no-balls in both. Over 1 is balls 1 to 9 and
 // ends at 36/3, and the next legal ball is the 17th, which finishes over 2.
-fn with_extras(scene: fn()) {
+pub fn with_extras(scene: fn()) {
   with_singles(0, () => {
     for ball in [
       "15 --out", "4 --no-ball", "1 --wide", "0 --out", "1 --no-ball", "4", "6", "4", "1 --out",
@@ -74,265 +75,25 @@ fn with_extras(scene: fn()) {
   })
 }
 
-fn damage_entry(entry: Int, field: EntryField = :runs) {
+pub fn damage_entry(entry: Int, field: EntryField = :runs) {
   write_file(log, with_bit_flipped(contents(log), offset_of(entry, field)))
 }
 
-fn cut_log_to(entries: Int) { write_file(log, contents(log)[..entries * entry_bytes]) }
+pub fn cut_log_to(entries: Int) { write_file(log, contents(log)[..entries * entry_bytes]) }
 
 // Gives this over's checkpoint the wrong runs, and good checksums.
-fn forge_runs(over: Int, runs: Int) {
+pub fn forge_runs(over: Int, runs: Int) {
   write_file(checkpoints, with_forged_checkpoint(contents(checkpoints), over, :runs, runs))
 }
 
 // The report of a lost end.
-fn lost_end(entries: Int, checkpointed: Int) -> Text {
+pub fn lost_end(entries: Int, checkpointed: Int) -> Text {
   has = if entries == 1 { "1 entry" } else { "{entries} entries" }
   "scorer: the log has lost its end: it has {has}, but a checkpoint was made from {checkpointed}\n"
 }
 
 // The warning of a bad last entry.
-const torn = "scorer: the log's last entry was half-written or damaged, and isn't counted\n"
-
-test "each ball is acknowledged with its number and the score" {
-  with_singles(0, () => {
-    expect scorer("score") == "0/0 in 0.0 overs (0 balls)\n"
-    expect scorer("ball 4") == "saved ball 1: 4/0 in 0.1 overs (1 ball)\n"
-    expect scorer("ball 1 --wide") == "saved ball 2: 5/0 in 0.1 overs (2 balls)\n"
-    expect scorer("ball 2 --no-ball --out") == "saved ball 3: 7/1 in 0.1 overs (3 balls)\n"
-    expect scorer("ball 0 --out") == "saved ball 4: 7/2 in 0.2 overs (4 balls)\n"
-    expect scorer("score") == "7/2 in 0.2 overs (4 balls)\n"
-  })
-}
-
-test "an amendment replaces the whole ball, and can move the end of an over" {
-  with_singles(7, () => {
-    expect scorer("amend 2 2 --wide --out") == "amended ball 2: 8/1 in 1.0 overs (7 balls)\n"
-    expect scorer("amend 7 5 --no-ball") == "amended ball 7: 12/1 in 0.5 overs (7 balls)\n"
-    expect scorer("ball 0") == "saved ball 8: 12/1 in 1.0 overs (8 balls)\n"
-    expect scorer("ball 6") == "saved ball 9: 18/1 in 1.1 overs (9 balls)\n"
-    expect scorer("balls") == """
-      ball 1 (0.1): 1 run
-      ball 2 (0.2): 2 runs, wide, out
-      ball 3 (0.2): 1 run
-      ball 4 (0.3): 1 run
-      ball 5 (0.4): 1 run
-      ball 6 (0.5): 1 run
-      ball 7 (0.6): 5 runs, no-ball
-      ball 8 (0.6): 0 runs
-      ball 9 (1.1): 6 runs
-
-      """
-
-    expect scorer("amend 2 0") == "amended ball 2: 16/0 in 1.2 overs (9 balls)\n"
-  })
-}
-
-test "history lists each amendment with what the ball was, even one that changed nothing" {
-  with_singles(7, () => {
-    expect scorer("history") == ""
-    for command in ["amend 4 0 --out", "ball 2", "amend 4 3 --no-ball", "amend 8 2"] {
-      _ = scorer(command)
-    }
-
-    expect scorer("history") == """
-      amended ball 4: 0 runs, out (was 1 run)
-      amended ball 4: 3 runs, no-ball (was 0 runs, out)
-      amended ball 8: 2 runs (was 2 runs)
-
-      """
-  })
-}
-
-test "only a ball that has been bowled can be amended" {
-  with_singles(2, () => {
-    for number in [Int.min_value(), -1, 0, 3, Int.max_value()] {
-      expect run_command("game amend {number} 4") == failure(1, "there's no ball {number} to amend")
-    }
-
-    expect scorer("score") == "2/0 in 0.2 overs (2 balls)\n"
-  })
-}
-
-test "an inserted ball moves the later ones up, and can be amended like any other" {
-  with_singles(5, () => {
-    expect scorer("insert 2 4") == "inserted ball 2: 9/0 in 1.0 overs (6 balls)\n"
-    expect scorer("check") == """
-      ok: 9/0 in 1.0 overs (6 balls), with 0 amendments, 1 insertion and 0 removals
-      reopening replays 0 balls from the checkpoint after over 1
-
-      """
-
-    expect scorer("insert 7 0 --out") == "inserted ball 7: 9/1 in 1.1 overs (7 balls)\n"
-    expect scorer("insert 1 2 --wide") == "inserted ball 1: 11/1 in 1.1 overs (8 balls)\n"
-    expect scorer("amend 3 5 --no-ball") == "amended ball 3: 12/1 in 1.0 overs (8 balls)\n"
-    expect scorer("ball 6") == "saved ball 9: 18/1 in 1.1 overs (9 balls)\n"
-    expect scorer("balls") == """
-      ball 1 (0.1): 2 runs, wide
-      ball 2 (0.1): 1 run
-      ball 3 (0.2): 5 runs, no-ball
-      ball 4 (0.2): 1 run
-      ball 5 (0.3): 1 run
-      ball 6 (0.4): 1 run
-      ball 7 (0.5): 1 run
-      ball 8 (0.6): 0 runs, out
-      ball 9 (1.1): 6 runs
-
-      """
-
-    expect scorer("history") == """
-      inserted ball 2: 4 runs
-      inserted ball 7: 0 runs, out
-      inserted ball 1: 2 runs, wide
-      amended ball 3: 5 runs, no-ball (was 4 runs)
-
-      """
-  })
-}
-
-test "a ball can be inserted only from 1 to one past the last" {
-  count = each(0, 6)
-  with_singles(count, () => {
-    before = (contents(log), read_file_bytes(checkpoints))
-    for number in [Int.min_value(), -1, 0, count + 2, Int.max_value()] {
-      expect run_command("game insert {number} 4")
-        == failure(1, "there's no place for a ball {number}")
-    }
-
-    expect (contents(log), read_file_bytes(checkpoints)) == before
-    expect scorer("insert {count + 1} 4").starts_with("inserted ball {count + 1}: {count + 4}/0")
-  })
-}
-
-test "a removal says what the ball was as last amended, and can leave an over unfinished" {
-  with_singles(6, () => {
-    _ = scorer("amend 6 2 --out")
-    expect scorer("remove 6") == "removed ball 6 (2 runs, out): 5/0 in 0.5 overs (5 balls)\n"
-    expect contents(checkpoints).is_empty()
-    expect scorer("ball 3 --wide") == "saved ball 6: 8/0 in 0.5 overs (6 balls)\n"
-    expect scorer("remove 1") == "removed ball 1 (1 run): 7/0 in 0.4 overs (5 balls)\n"
-    expect scorer("balls").ends_with("ball 4 (0.4): 1 run\nball 5 (0.5): 3 runs, wide\n")
-    expect scorer("check") == """
-      ok: 7/0 in 0.4 overs (5 balls), with 1 amendment, 0 insertions and 2 removals
-      reopening replays 5 balls from the start
-
-      """
-  })
-}
-
-test "removing the only ball leaves a started innings" {
-  with_singles(1, () => {
-    expect scorer("remove 1") == "removed ball 1 (1 run): 0/0 in 0.0 overs (0 balls)\n"
-    expect scorer("balls") == "" and scorer("history") == "removed ball 1: 1 run\n"
-    expect run_command("game remove 1") == failure(1, "there's no ball 1 to remove")
-    expect run_command("game start") == failure(1, "there's already an innings there")
-    expect scorer("ball 4") == "saved ball 1: 4/0 in 0.1 overs (1 ball)\n"
-  })
-}
-
-test "only a ball that's there can be removed" {
-  with_singles(6, () => {
-    before = (contents(log), contents(checkpoints))
-    for number in [Int.min_value(), -1, 0, 7, Int.max_value()] {
-      expect run_command("game remove {number}") == failure(1, "there's no ball {number} to remove")
-    }
-
-    expect (contents(log), contents(checkpoints)) == before
-  })
-}
-
-test "an over has its own wides and no-balls, and none after its sixth legal ball" {
-  with_extras(() => {
-    expect scorer("over 1") == "over 1 (balls 1 to 9): 36 runs and 3 wickets, score 36/3\n"
-    expect run_command("game over 2") == failure(1, "there's no finished over 2")
-    expect scorer("ball 0 --out") == "saved ball 17: 44/4 in 2.0 overs (17 balls)\n"
-    expect scorer("ball 1 --wide") == "saved ball 18: 45/4 in 2.0 overs (18 balls)\n"
-    expect scorer("over 2") == "over 2 (balls 10 to 17): 8 runs and 1 wicket, score 44/4\n"
-  })
-}
-
-test "an over can have one run or none" {
-  with_singles(1, () => {
-    for _ in 0..11 { _ = scorer("ball 0") }
-    expect scorer("over 1") == "over 1 (balls 1 to 6): 1 run and 0 wickets, score 1/0\n"
-    expect scorer("over 2") == "over 2 (balls 7 to 12): 0 runs and 0 wickets, score 1/0\n"
-  })
-}
-
-test "only a finished over can be looked up" {
-  count = each(0, 6, 11)
-  with_singles(count, () => {
-    for number in [Int.min_value(), -1, 0, count / 6 + 1, Int.max_value()] {
-      expect run_command("game over {number}") == failure(1, "there's no finished over {number}")
-    }
-
-    for wrong in ["", "1.3", "one", "1 2", "9223372036854775808"] {
-      outcome = run_command("game over {wrong}")
-      expect outcome.exit_code == 2 and outcome.stdout == ""
-    }
-  })
-}
-
-test "an innings has to be started, and only once" {
-  with_singles(1, () => {
-    expect run_command("game start") == failure(1, "there's already an innings there")
-    expect scorer("score") == "1/0 in 0.1 overs (1 ball)\n"
-    for command in [
-      "gmae score", "gmae history", "gmae ball 1", "gmae insert 1 1", "gmae remove 1", ". ball 1",
-      "gmae over 1", "gmae over 0",
-    ] {
-      expect run_command(command) == failure(1, "no innings has been started there")
-    }
-  })
-}
-
-test "an innings isn't started where it would overwrite someone's file" {
-  with_empty_disk(() => {
-    write_file(checkpoints, "drinks at 15 overs")
-    expect run_command("game start")
-      == failure(1, "that folder has something called checkpoints, and an innings needs the name")
-    expect run_command("game ball 1") == failure(1, "no innings has been started there")
-    expect contents(checkpoints) == "drinks at 15 overs".bytes
-  })
-}
-
-test "a ball that makes no sense is refused" {
-  with_singles(0, () => {
-    for ball in ["", "-1", "four", "65536", "0 --wide", "0 --no-ball", "1 --wide --no-ball"] {
-      expect run_command("game ball {ball}").exit_code == 2
-      expect run_command("game insert 1 {ball}").exit_code == 2
-    }
-
-    expect scorer("ball 65535") == "saved ball 1: 65535/0 in 0.1 overs (1 ball)\n"
-  })
-}
-
-test "a ball can have the most runs, and an insertion at the very end counts as one" {
-  with_singles(0, () => {
-    expect scorer("ball 65535 --no-ball --out") == "saved ball 1: 65535/1 in 0.0 overs (1 ball)\n"
-    refused = run_command("game ball 0 --wide")
-    expect refused.exit_code == 2 and refused.stdout == ""
-    expect refused.stderr.contains("a wide or a no-ball adds at least 1 run")
-
-    expect scorer("insert 2 4") == "inserted ball 2: 65539/1 in 0.1 overs (2 balls)\n"
-    expect run_command("game remove 3") == failure(1, "there's no ball 3 to remove")
-    expect run_command("game start") == failure(1, "there's already an innings there")
-    expect scorer("check") == """
-      ok: 65539/1 in 0.1 overs (2 balls), with 0 amendments, 1 insertion and 0 removals
-      reopening replays 2 balls from the start
-
-      """
-  })
-}
-
-test "a ball stays saved if its acknowledgment is lost" {
-  with_singles(0, () => {
-    process = start_command("game ball 4")
-    process.close_output()
-    expect process.wait_for_exit(1m) == 5
-    expect scorer("score") == "4/0 in 0.1 overs (1 ball)\n"
-  })
-}
+pub const torn = "scorer: the log's last entry was half-written or damaged, and isn't counted\n"
 
 test "check says where reopening starts" {
   with_singles(14, () => {
@@ -536,74 +297,6 @@ test "a log that's cut short is reported, until a ball replaces its checkpoints"
       reopening replays 5 balls from the start
 
       """
-  })
-}
-
-test "each command goes by the numbers as they now stand, and history by those at the time" {
-  with_varied_over(() => {
-    expect scorer("insert 3 1 --wide") == "inserted ball 3: 375/3 in 1.0 overs (7 balls)\n"
-    expect scorer("amend 4 3") == "amended ball 4: 376/3 in 1.0 overs (7 balls)\n"
-    expect scorer("remove 1") == "removed ball 1 (67 runs, out): 309/2 in 0.5 overs (6 balls)\n"
-    expect run_command("game insert 8 4") == failure(1, "there's no place for a ball 8")
-    expect scorer("balls") == """
-      ball 1 (0.1): 66 runs
-      ball 2 (0.2): 1 run, wide
-      ball 3 (0.2): 3 runs
-      ball 4 (0.3): 64 runs, out
-      ball 5 (0.4): 66 runs, out
-      ball 6 (0.5): 109 runs
-
-      """
-
-    expect scorer("history") == """
-      inserted ball 3: 1 run, wide
-      amended ball 4: 3 runs (was 2 runs)
-      removed ball 1: 67 runs, out
-
-      """
-
-    expect scorer("check") == """
-      ok: 309/2 in 0.5 overs (6 balls), with 1 amendment, 1 insertion and 1 removal
-      reopening replays 6 balls from the start
-
-      """
-  })
-}
-
-fn write_hex(path: Str, rows: [Str]) {
-  write_file(path, codec.from_hex(rows.join("")) else panic("the test has hex"))
-}
-
-test "an innings from before there were insertions opens as it is, and can be corrected" {
-  // That release wrote these for balls of 1 to 7 runs, `amend 3 1 --wide`, `ball 8` and
-  // `amend 8 0 --out`.
-  with_singles(0, () => {
-    write_hex(log, [
-      "010000000000000001004c006ced0004020000000000000002004c00570e3efd",
-      "030000000000000003004c00bbb52449040000000000000004004c0093535ab4",
-      "050000000000000005004c009d2dc7c9060000000000000006004c00b3dd30dc",
-      "070000000000000007004c00ed092d930300000000000000010057007172c1a5",
-      "080000000000000008004c00e21c4ec4080000000000000000004c01222e0833",
-    ])
-    write_hex(checkpoints, [
-      "070000000000000006000000000000001a000000000000000000000000000000",
-      "070000000000000008000000000000007172c1a5450a5e81",
-    ])
-    expect scorer("check") == """
-      ok: 26/1 in 1.1 overs (8 balls), with 2 amendments
-      reopening replays 1 ball from the checkpoint after over 1
-
-      """
-
-    expect scorer("history") == """
-      amended ball 3: 1 run, wide (was 3 runs)
-      amended ball 8: 0 runs, out (was 8 runs)
-
-      """
-
-    expect scorer("insert 8 4") == "inserted ball 8: 30/1 in 1.2 overs (9 balls)\n"
-    expect scorer("remove 9") == "removed ball 9 (0 runs, out): 30/0 in 1.1 overs (8 balls)\n"
-    expect scorer("remove 3") == "removed ball 3 (1 run, wide): 29/0 in 1.1 overs (7 balls)\n"
   })
 }
 
