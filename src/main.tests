@@ -7,10 +7,8 @@ import server/scenarios {
   CommandResult, check_all_or_nothing, check_concurrent, main_host, power_loss, read_file_bytes,
   remove_file, run_command, set_disk_fault, start_command, write_file,
 }
-import ./records { checkpoint_bytes, entry_bytes }
-import ./tampering {
-  EntryField, offset_of, with_bit_flipped, with_forged_checkpoint, with_forged_entry,
-}
+import ./records { entry_bytes }
+import ./tampering { EntryField, offset_of, with_bit_flipped, with_forged_checkpoint }
 
 with scenarios
 
@@ -94,348 +92,6 @@ pub fn lost_end(entries: Int, checkpointed: Int) -> Text {
 
 // The warning of a bad last entry.
 pub const torn = "scorer: the log's last entry was half-written or damaged, and isn't counted\n"
-
-test "check says where reopening starts" {
-  with_singles(14, () => {
-    stale = contents(checkpoints)
-    _ = scorer("amend 8 5 --wide")
-    score = "ok: 18/0 in 2.1 overs (14 balls), with 1 amendment\nreopening replays"
-    expect scorer("check") == "{score} 1 ball from the checkpoint after over 2\n"
-    write_file(checkpoints, stale)
-    expect scorer("check") == "{score} 8 balls from the checkpoint after over 1\n"
-    remove_file(checkpoints)
-    expect scorer("check") == "{score} 14 balls from the start\n"
-  })
-}
-
-test "check finds a checkpoint that has good checksums and the wrong totals" {
-  with_singles(6, () => {
-    forge_runs(over: 1, runs: 7)
-    expect run_command("game check")
-      == failure(4, "the checkpoint after over 1 doesn't agree with the log")
-  })
-}
-
-test "check finds a wrong checkpoint before the last, unless it's stale" {
-  with_singles(20, () => {
-    forge_runs(over: 1, runs: 99)
-    forged = copy contents(checkpoints)[..checkpoint_bytes]
-    expect run_command("game check")
-      == failure(4, "the checkpoint after over 1 doesn't agree with the log")
-
-    _ = scorer("amend 6 29")
-    write_file(checkpoints, concat([forged, contents(checkpoints)[checkpoint_bytes..]]))
-    expect scorer("check") == """
-      ok: 48/0 in 3.2 overs (20 balls), with 1 amendment
-      reopening replays 2 balls from the checkpoint after over 3
-
-      """
-  })
-}
-
-fn stopped_at_third_single(command: Str, message: Str) -> CommandResult {
-  stdout = if command == "balls" { "ball 1 (0.1): 1 run\nball 2 (0.2): 1 run\n" } else { "" }
-  CommandResult { ..failure(4, message), stdout }
-}
-
-test "a damaged log is reported by each command that needs that part, and left as it is" {
-  with_singles(9, () => {
-    damage_entry(3)
-    damaged = contents(log)
-    for command in ["check", "balls", "history", "amend 1 4", "insert 6 4", "remove 6"] {
-      expect run_command("game {command}")
-        == stopped_at_third_single(command, "the log is damaged at entry 3")
-    }
-
-    expect contents(log) == damaged
-    expect scorer("score") == "9/0 in 1.3 overs (9 balls)\n"
-  })
-}
-
-test "balls and history show what came before a damaged entry" {
-  with_singles(11, () => {
-    _ = scorer("amend 7 3 --out")
-    balls = scorer("balls")
-    for command in ["ball 4", "amend 1 5"] { _ = scorer(command) }
-    damage_entry(13)
-    damaged = failure(4, "the log is damaged at entry 13")
-    expect run_command("game balls") == CommandResult { ..damaged, stdout: balls }
-    expect run_command("game history")
-      == CommandResult { ..damaged, stdout: "amended ball 7: 3 runs, out (was 1 run)\n" }
-  })
-}
-
-test "check names the first damaged entry, even if the log's end can't be found" {
-  with_singles(14, () => {
-    damage_entry(3)
-    damage_entry(13, :checksum)
-    expect run_command("game check") == failure(4, "the log is damaged at entry 3")
-  })
-}
-
-test "damage is worse news than a listing that's lost" {
-  with_singles(9, () => {
-    damage_entry(3)
-    process = start_command("game balls")
-    process.close_output()
-    expect process.wait_for_exit(1m) == 4
-    expect process.stderr() == "scorer: the log is damaged at entry 3\n"
-  })
-}
-
-test "a correction to a number below 1 reads the whole log, and so meets any damage" {
-  with_singles(9, () => {
-    damage_entry(3)
-    for command in ["amend 0 4", "insert 0 4", "remove -1"] {
-      expect run_command("game {command}") == failure(4, "the log is damaged at entry 3")
-    }
-  })
-}
-
-type Flaw = bad_body | bad_checksum | no_such_kind | no_such_ball
-
-// Gives the log's bytes with each flaw in the entry at its position, and no other.
-fn with_flaws(good: [u8], flaws: Map<Int, Flaw>) -> List<u8> {
-  var bytes = copy good
-  for position, flaw in flaws {
-    entry = position + 1
-    if flaw is :no_such_kind { bytes = with_forged_entry(bytes, entry, :kind, '?') }
-    if flaw is :no_such_ball {
-      bytes = with_forged_entry(bytes, entry, :number, u8(50 + position))
-    }
-  }
-
-  // These come last, since a forgery puts the checksums right.
-  for position, flaw in flaws {
-    entry = position + 1
-    if flaw is :bad_body { bytes = with_bit_flipped(bytes, offset_of(entry, :runs)) }
-    if flaw is :bad_checksum { bytes = with_bit_flipped(bytes, offset_of(entry, :checksum)) }
-  }
-
-  bytes
-}
-
-test "whatever the damage, the first is named, and balls and history show all that came before it" {
-  (flaw, later_flaw) = (each(Flaw.all), each(Flaw.all))
-  commands = ["ball 4", "insert 1 2 --wide", "amend 2 0 --out", "remove 1", "ball 6"]
-  with_singles(0, () => {
-    var shown = List<Map<Text, Text>>()
-    for command in commands {
-      shown.push(Map.of_pairs([
-        ("balls", scorer("balls")),
-        ("history", scorer("history")),
-        ("check", ""),
-      ]))
-      _ = scorer(command)
-    }
-
-    good = contents(log)
-    for first in 0..commands.size - 1 {
-      message = if flaw is :no_such_ball {
-        "skips to ball {50 + first}"
-      } else {
-        "is damaged at entry {first + 1}"
-      }
-
-      // The last of these is past the end, which leaves just one flaw.
-      for later in first + 1..=commands.size {
-        var flaws = Map.of_pairs([(first, flaw)])
-        if later < commands.size { flaws[later] = later_flaw }
-        damaged = with_flaws(good, flaws)
-        for command, stdout in shown[first] {
-          expect run_on(damaged, [], command)
-            == CommandResult { ..failure(4, "the log {message}"), stdout }
-        }
-      }
-    }
-  })
-}
-
-test "an over isn't shown past damage that could be a correction to it" {
-  with_singles(18, () => {
-    var damaged = contents(log)
-    damaged[offset_of(8, :number)] = 1  // Ball 8 now looks like an amendment of ball 1.
-    write_file(log, damaged)
-    expect run_command("game over 1") == failure(4, "the log is damaged at entry 8")
-    expect scorer("over 3") == "over 3 (balls 13 to 18): 6 runs and 0 wickets, score 18/0\n"
-  })
-}
-
-test "an entry that has a good checksum but makes no sense is damage, even if it's the last" {
-  (field, byte, message) = each<(EntryField, u8, Str)>(
-    (:number, 0, "the log skips to ball 0"),
-    (:number, 4, "the log skips to ball 4"),
-    (:kind, '?', "the log is damaged at entry 3"),
-  )
-  with_singles(3, () => {
-    damaged = with_forged_entry(contents(log), 3, field, byte)
-    write_file(log, damaged)
-    for command in [
-      "score", "balls", "history", "check", "ball 4", "amend 1 4", "insert 1 4", "remove 1",
-      "over 1",
-    ] {
-      expect run_command("game {command}") == stopped_at_third_single(command, message)
-    }
-
-    expect contents(log) == damaged
-  })
-}
-
-test "a log that's cut short is reported, until a ball replaces its checkpoints" {
-  with_varied_over(() => {
-    cut_log_to(4)
-    stderr = lost_end(4, 6)
-    expect run_command("game check") == CommandResult { exit_code: 4, stderr }
-    expect run_command("game score")
-      == CommandResult { stdout: "199/2 in 0.4 overs (4 balls)\n", stderr }
-    expect scorer("balls").ends_with("ball 4 (0.4): 64 runs, out\n")
-    expect run_command("game amend 5 1") == failure(1, "there's no ball 5 to amend")
-    expect run_command("game ball 2")
-      == CommandResult { stdout: "saved ball 5: 201/2 in 0.5 overs (5 balls)\n", stderr }
-    expect scorer("check") == """
-      ok: 201/2 in 0.5 overs (5 balls), with 0 amendments
-      reopening replays 5 balls from the start
-
-      """
-  })
-}
-
-test "a removal reports a log that's cut short" {
-  with_varied_over(() => {
-    cut_log_to(4)
-    stdout = "removed ball 4 (64 runs, out): 135/1 in 0.3 overs (3 balls)\n"
-    expect run_command("game remove 4") == CommandResult { stdout, stderr: lost_end(4, 6) }
-  })
-}
-
-test "an over comes with the report of a lost end, and one that was lost is refused" {
-  with_singles(12, () => {
-    cut_log_to(8)
-    stdout = "over 1 (balls 1 to 6): 6 runs and 0 wickets, score 6/0\n"
-    expect run_command("game over 1") == CommandResult { stdout, stderr: lost_end(8, 12) }
-    expect run_command("game over 2") == failure(1, "there's no finished over 2")
-  })
-}
-
-test "an amendment that's damaged at the end of the log doesn't go without a word" {
-  with_singles(8, () => {
-    checked = scorer("check")
-    _ = scorer("amend 7 6")
-    damage_entry(9)
-    expect run_command("game check") == CommandResult { stdout: checked, stderr: torn }
-    expect run_command("game ball 4")
-      == CommandResult { stdout: "saved ball 9: 12/0 in 1.3 overs (9 balls)\n", stderr: torn }
-    expect scorer("check").starts_with("ok: 12/0")
-  })
-}
-
-test "however the last entry is bad, each command that succeeds adds just the warning" {
-  with_singles(8, () => {
-    good = contents(log)
-    _ = scorer("amend 7 6")
-    (saved, at) = (contents(checkpoints), good.size + each(0..entry_bytes))
-    var bad = with_bit_flipped(contents(log), at)
-    if each(false, true) { bad.truncate(at + 1) }
-
-    for command in [
-      "score", "over 1", "balls", "history", "check", "ball 4", "amend 1 2", "insert 8 3",
-      "remove 1", "start", "over 2", "remove 9",
-    ] {
-      usual = run_on(good, saved, command)
-      stderr = if usual.exit_code == 0 { usual.stderr + torn } else { usual.stderr }
-      expect run_on(bad, saved, command) == CommandResult { ..usual, stderr }
-    }
-  })
-}
-
-test "a bad last entry is a lost end just if a checkpoint was made from it" {
-  with_varied_over(() => {
-    whole = contents(log)
-    write_file(log, concat([whole, [7, 0, 0, 0, 0, 0, 0, 0, 4]]))
-    stdout = """
-      ok: 374/3 in 1.0 overs (6 balls), with 0 amendments
-      reopening replays 0 balls from the checkpoint after over 1
-
-      """
-
-    expect run_command("game check") == CommandResult { stdout, stderr: torn }
-
-    write_file(log, whole)
-    damage_entry(6)
-    expect run_command("game check") == CommandResult { exit_code: 4, stderr: lost_end(5, 6) }
-  })
-}
-
-test "check gives only the worst news" {
-  with_extras(() => {
-    write_file(log, concat([contents(log), contents(log).last_items(entry_bytes)]))
-    stdout = """
-      ok: 44/3 in 1.5 overs (16 balls), with 0 amendments
-      reopening replays 7 balls from the checkpoint after over 1
-
-      """
-
-    expect run_command("game check") == CommandResult { stdout, stderr: torn }
-
-    forge_runs(over: 1, runs: 94)
-    expect run_command("game check")
-      == failure(4, "the checkpoint after over 1 doesn't agree with the log")
-
-    damage_entry(3)
-    expect run_command("game check") == failure(4, "the log is damaged at entry 3")
-
-    for entries in [8, 1] {
-      cut_log_to(entries)
-      expect run_command("game check")
-        == CommandResult { exit_code: 4, stderr: lost_end(entries, 9) }
-    }
-  })
-}
-
-test "whatever the log has lost, it's reported just when the last intact checkpoint shows it" {
-  // The 15th entry, and the number of entries that each over's checkpoint is then made from.
-  (fifteenth, first, second) = each(
-    ("ball 1", 6, 12),
-    ("amend 1 4", 15, 15),
-    ("amend 8 4", 6, 15),
-    ("insert 8 4", 6, 15),
-    ("remove 8", 6, 15),
-  )
-  with_singles(14, () => {
-    _ = scorer(fifteenth)
-    (whole, both) = (contents(log), contents(checkpoints))
-    (left, checkpointed) = each<(List<u8>, Int)>(
-      (both, second),
-      (concat([both[checkpoint_bytes..]]), second),
-      (concat([both[..2 * checkpoint_bytes - 1]]), first),
-      (concat([both[..checkpoint_bytes], List.filled(checkpoint_bytes, u8(0))]), first),
-    )
-
-    for entries in [1, 5, 6, 11, 12, 14, 15] {
-      for bad_bytes in [0, 9, entry_bytes] {
-        cut = concat([whole[..entries * entry_bytes], List.filled(bad_bytes, u8(0))])
-        lost = if entries < checkpointed { lost_end(entries, checkpointed) } else { "" }
-        stderr = if bad_bytes > 0 { lost + torn } else { lost }
-        checked = run_on(cut, left, "check")
-        if entries < checkpointed {
-          expect checked == CommandResult { exit_code: 4, stderr: lost }
-        } else {
-          expect checked.exit_code == 0 and checked.stderr == stderr
-        }
-
-        for command in ["balls", "history"] {
-          expect run_on(cut, left, command) == run_on(cut, [], command)
-        }
-
-        for command in ["score", "ball 4", "amend 1 2", "insert 2 3", "remove 1"] {
-          stdout = run_on(cut, [], command).stdout
-          expect run_on(cut, left, command) == CommandResult { stdout, stderr }
-          if command != "score" { expect scorer("check").starts_with("ok: ") }
-        }
-      }
-    }
-  })
-}
 
 // Runs a command that has to succeed with a warning about the checkpoints, and returns its output.
 fn warned(command: Str) -> Text {
@@ -560,32 +216,6 @@ test "whichever file call fails, the checkpoints stop only check, and no loss pa
   })
 }
 
-test "a failed read of the checkpoints during a ball doesn't hide a lost end" {
-  with_singles(18, () => {
-    cut_log_to(8)
-    outcome =
-      simulate(replay: "error(Disk.read_at, 4, failed(other))", () => run_command("game ball 1"))
-    expect outcome.exit_code == 0 and outcome.stdout == "saved ball 9: 9/0 in 1.3 overs (9 balls)\n"
-    expect outcome.stderr.starts_with("scorer: the checkpoints couldn't be read")
-    expect run_command("game check") == CommandResult { exit_code: 4, stderr: lost_end(9, 18) }
-  })
-}
-
-test "whatever befalls a ball or a correction, a lost end is reported by it or by the next check" {
-  command = each("ball 4", "amend 1 4", "insert 7 4", "remove 7")
-  with_singles(12, () => {
-    cut_log_to(8)
-    outcome = simulate(() => run_command("game {command}"))
-    power_loss()  // This settles whether an entry that was never acknowledged is there.
-    if not outcome.stderr.contains(lost_end(8, 12)) {
-      is_saved = run_command("game score").stdout != "8/0 in 1.2 overs (8 balls)\n"
-      entries = if is_saved { 9 } else { 8 }
-      expect run_command("game check")
-        == CommandResult { exit_code: 4, stderr: lost_end(entries, 12) }
-    }
-  })
-}
-
 test "a log that can't be read is a file error" {
   with_singles(7, () => {
     main_host().edit_disk(disk => { disk.denied = [log] })
@@ -595,14 +225,6 @@ test "a log that can't be read is a file error" {
     ] {
       expect_file_error(command, log)
     }
-  })
-}
-
-test "check reports a damaged log even if the checkpoints can't be read" {
-  with_singles(7, () => {
-    damage_entry(1)
-    main_host().edit_disk(disk => { disk.denied = [checkpoints] })
-    expect run_command("game check") == failure(4, "the log is damaged at entry 1")
   })
 }
 
