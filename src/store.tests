@@ -355,41 +355,30 @@ fn write_and_take_back(number: Size) {
   log.cut_to(end.size * entry_bytes)
 }
 
-type Reader = score | list_balls | check
+type Reader = score | list_balls | history | check
 
-fn count_balls(reader: Reader) -> Size {
+fn shows_just_two_singles(reader: Reader) -> Bool {
   match reader {
-    :score => score(game).totals.balls
-    :list_balls => list_balls(game).items.size
-    :check => check(game).totals.balls
+    :score => score(game).totals == model_totals([single, single])
+    :list_balls => list_balls(game).items == [single, single]
+    :history => history(game).items.is_empty()
+    :check => check(game).totals == model_totals([single, single])
   }
 }
 
-test "a reader waits for a writer, so it never shows a ball that isn't saved in the end" {
+test "a reader waits for a writer, so it never shows a change that isn't saved in the end" {
   start_with_singles(2)
   reader = each(Reader.all)
-  (count, _) = tasks.all(
+  number = each(1, 3)  // These make an amendment and a new ball.
+  (is_unchanged, _) = tasks.all(
     () => {
       _ = tasks.sleep(1s)
-      count_balls(reader)
+      shows_just_two_singles(reader)
     },
-    () => write_and_take_back(3),
+    () => write_and_take_back(number),
   )
 
-  expect count == 2
-}
-
-test "history waits for a writer, so it never shows a correction that isn't saved in the end" {
-  start_with_singles(2)
-  (corrections, _) = tasks.all(
-    () => {
-      _ = tasks.sleep(1s)
-      history(game).items
-    },
-    () => write_and_take_back(1),
-  )
-
-  expect corrections.is_empty()
+  expect is_unchanged
 }
 
 test "a writer waits for a reader, and another reader doesn't" {
