@@ -12,14 +12,15 @@ pub type Change =
 // `number` counts every delivery from 1, as the balls stood when the entry was logged.
 pub data Entry { number: Size, change: Change }
 
-// Whether an innings of `count` balls has a place for it.
-fn Entry.fits(self, count: Int) -> Bool {
-  places = if @change is :remove { count } else { count + 1 }
-  1 <= @number <= places
+// How many places it could have among `count` balls: one for each, and one more if it can add a
+// ball. This and `count_after` are inline, which saves a few instructions on each entry of a
+// replay.
+inline fn Entry.places(self, count: Int) -> Int {
+  if @change is :remove { count } else { count + 1 }
 }
 
 // The number of balls that it leaves in an innings of `count`, which it has to fit.
-fn Entry.count_after(self, count: Int) -> Int {
+inline fn Entry.count_after(self, count: Int) -> Int {
   match @change {
     :set(_) => max(count, @number)
     :insert(_) => count + 1
@@ -257,7 +258,7 @@ pub fn find_out_of_order(entries: [Entry]) -> Size? {
   for at, entry in entries {
     invariant is_in_order(entries[..at]) and balls == balls_in(entries[..at]).size
 
-    if not entry.fits(balls) { return at }
+    if not (1 <= entry.number <= entry.places(balls)) { return at }
     balls = entry.count_after(balls)
   }
 
@@ -355,7 +356,7 @@ fn Innings.apply_after(edit self, skipped: Size, entry: Entry) {
   }
 
   index = entry.number - skipped - 1
-  if index < 0 or not entry.fits(skipped + @recent.size) { fail Damage.out_of_order(entry.number) }
+  if not (0 <= index < entry.places(@recent.size)) { fail Damage.out_of_order(entry.number) }
 
   @log_size += 1
   match entry.change {
